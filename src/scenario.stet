@@ -1,0 +1,91 @@
+// The file that planners write: a river forecast, and the places and roads of a district.
+import json { Json }
+
+// The flow solver counts people in 32 bits.
+pub type People = Int where 0 <= it <= 4_294_967_295
+
+// Hours are counted from the start of the forecast.
+pub type Hour = Int where 0 <= it <= 65_535
+pub type WalkingHours = Hour where it >= 1
+pub type Metres = Decimal(2)
+pub type Name = Text where not it.is_blank(), "can't be blank"
+
+pub data Reading { hour: Hour, level_m: Metres }
+pub data Village { name: Name, people: People }
+pub data Shelter { name: Name, capacity: People }
+
+// A road can be walked either way. It goes under when the river reaches `floods_at_m`.
+pub data Road {
+  name: Name,
+  from: Name,
+  to: Name,
+  hours: WalkingHours,
+  people_per_hour: People,
+  floods_at_m: Metres,
+}
+
+pub data Scenario {
+  forecast: List<Reading>,
+  villages: List<Village>,
+  shelters: List<Shelter>,
+  junctions: List<Name> = [],
+  roads: List<Road>,
+}
+
+pub Scenario is Json
+
+pub type Mistake =
+  | no_reading_at_start
+  | reading_out_of_order(hour: Hour)
+  | repeated_place(name: Text)
+  | repeated_road(name: Text)
+  | unknown_place(road: Text, place: Text)
+  | road_to_itself(road: Text)
+  | too_many_people
+
+pub fn Mistake.message(self) -> Text {
+  match self {
+    :no_reading_at_start => "the forecast has to begin with a reading at hour 0"
+    :reading_out_of_order(hour) => "the reading at hour {hour} isn't later than the one before it"
+    :repeated_place(name) => "two places are named \"{name}\""
+    :repeated_road(name) => "two roads are named \"{name}\""
+    :unknown_place(road, place) => "the road \"{road}\" ends at \"{place}\", which isn't listed"
+    :road_to_itself(road) => "the road \"{road}\" ends where it starts"
+    :too_many_people => "the villages have more than 4,294,967,295 people in all"
+  }
+}
+
+pub fn parse(source: [u8]) -> Scenario {
+  parsed = json.decode_strict<Scenario>(source)
+  check_forecast(parsed.forecast)
+  check_names(parsed)
+  if People.of(parsed.villages.sum(village => i128(village.people))) is none {
+    fail Mistake.too_many_people
+  }
+
+  parsed
+}
+
+fn check_forecast(forecast: [Reading]) {
+  if forecast.first()?.hour != 0 { fail Mistake.no_reading_at_start }
+  for at in 1..forecast.size {
+    hour = forecast[at].hour
+    if hour <= forecast[at - 1].hour { fail Mistake.reading_out_of_order(hour) }
+  }
+}
+
+fn check_names(parsed: Scenario) {
+  villages = parsed.villages.map(village => village.name)
+  shelters = parsed.shelters.map(shelter => shelter.name)
+  var places = Set<Text>(), roads = Set<Text>()
+  for name in villages + shelters + parsed.junctions {
+    if not places.add(name) { fail Mistake.repeated_place(name) }
+  }
+
+  for road in parsed.roads {
+    if not roads.add(road.name) { fail Mistake.repeated_road(road.name) }
+    if not places.has(road.from) { fail Mistake.unknown_place(road.name, road.from) }
+    if not places.has(road.to) { fail Mistake.unknown_place(road.name, road.to) }
+    if road.from == road.to { fail Mistake.road_to_itself(road.name) }
+  }
+}

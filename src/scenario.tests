@@ -1,0 +1,37 @@
+const lane: Str = embed "../examples/one-lane.json"
+
+fn parse_with(before: Str, after: Str) -> Scenario { parse(lane.replace(before, after)) }
+
+test "a scenario is read" {
+  parsed = parse(lane)
+  expect parsed.villages == [Village { name: "Char", people: 250 }]
+  expect parsed.forecast[1] == Reading { hour: 6, level_m: 20.20 }
+  expect parsed.junctions.is_empty()
+}
+
+test "the forecast starts at hour 0 and moves forward" {
+  expect parse(`{"forecast":[],"villages":[],"shelters":[],"roads":[]}`) fails :no_reading_at_start
+  expect parse_with(`"hour": 0`, `"hour": 1`) fails :no_reading_at_start
+  expect parse_with(`"hour": 6`, `"hour": 0`) fails :reading_out_of_order(0)
+}
+
+test "names are unique, and a road joins two listed places" {
+  expect parse_with(`"name": "School"`, `"name": "Char"`) fails :repeated_place("Char")
+  expect parse_with(`"roads"`, `"junctions": ["School"], "roads"`) fails :repeated_place("School")
+  expect parse_with(`"from": "Char"`, `"from": "Chor"`) fails :unknown_place("Lane", "Chor")
+  expect parse_with(`"to": "School"`, `"to": "school"`) fails :unknown_place("Lane", "school")
+  expect parse_with(`"to": "School"`, `"to": "Char"`) fails :road_to_itself("Lane")
+
+  var doubled = parse(lane)
+  doubled.roads.push(doubled.roads[0])
+  expect parse(json.encode(doubled)) fails :repeated_road("Lane")
+}
+
+test "a value out of range or a misspelled field is refused" {
+  expect parse_with("250", "-1") fails json.Error { path: "villages[0].people", .. }
+  expect parse_with(`"hours": 1`, `"hours": 0`) fails json.Error { path: "roads[0].hours", .. }
+  expect parse_with(`"Lane"`, `" "`) fails json.Error { path: "roads[0].name", .. }
+  expect parse_with("19.50", "19.505") fails json.Error { path: "roads[0].floods_at_m", .. }
+  expect parse_with(`"roads"`, `"junction": [], "roads"`) fails json.Error { .. }
+  expect parse_with("250", `4294967295 }, { "name": "Para", "people": 1`) fails :too_many_people
+}
