@@ -5,6 +5,9 @@ import cli
 import io
 import json
 import system
+import ./districts { District }
+import ./old_module
+import ./report
 import ./scenario { Scenario }
 
 // Plans village departures over roads that flood at different hours.
@@ -14,10 +17,11 @@ data Options {
 
 Options is cli.Cli { file as "SCENARIO" }
 
-table Cause    | exit_code: u8 {
-  bad_scenario | 1
-  read_failed  | 2
-  write_failed | 3
+table Cause         | exit_code: u8 {
+  bad_scenario      | 1
+  read_failed       | 2
+  write_failed      | 3
+  old_module_failed | 4
 }
 
 type Failure { cause: Cause, message: Text }
@@ -39,8 +43,11 @@ fn read_scenario(file: cli.File?) -> Scenario {
 
 fn run(options: Options) {
   given = read_scenario(options.file)
-  people = given.villages.sum(village => village.people)
-  io.write_stdout("{people.with_noun("person", "people")}\n") catch e {
+  district = District(given, old_module.closing_hours(given)) catch e {
+    fail Failure { cause: :old_module_failed, message: "the Python module failed: {e}" }
+  }
+
+  io.write_stdout(report.closings(district)) catch e {
     fail Failure { cause: :write_failed, message: "the output is incomplete: {e}" }
   }
 }

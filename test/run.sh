@@ -29,7 +29,7 @@ cat > lane.json <<'END'
 }
 END
 expect_exit 0 "$PROGRAM" lane.json
-expect_text out '250 people'
+expect_text out '2  Lane'
 
 expect_exit 2 "$PROGRAM" missing
 expect_text err 'no such file or folder'

@@ -1,0 +1,1 @@
+# files: legacy/flood_routes.py

@@ -1,0 +1,53 @@
+// A scenario's places and roads, linked by number, with the hour at which each road closes.
+import ./scenario { Hour, People, Scenario, WalkingHours }
+
+pub type PlaceId = index of District.places
+pub type RoadId = index of District.roads
+
+// Only a village has residents, and only a shelter has a capacity. A junction has neither.
+pub data Place { name: Text, residents: People = 0, capacity: People = 0 }
+
+pub data Road {
+  name: Text,
+  ends: (PlaceId, PlaceId),
+  hours: WalkingHours,
+  people_per_hour: People,
+  closes_at: Hour?,  // This is none if the road stays dry for the whole forecast.
+}
+
+pub data District { places: List<Place>, roads: List<Road>, last_hour: Hour }
+
+// The scenario has to come from `scenario.parse`, which checks its names and its forecast.
+pub fn District.new(given: Scenario, closing_hours: [Hour?]) -> District {
+  require closing_hours.size == given.roads.size
+
+  places = given.villages.map(village => Place { name: village.name, residents: village.people })
+    + given.shelters.map(shelter => Place { name: shelter.name, capacity: shelter.capacity })
+    + given.junctions.map(name => Place { name })
+
+  last_reading = given.forecast.last() else panic("a forecast has a reading")
+  var district = District { places, roads: [], last_hour: last_reading.hour }
+  var ids = Map<Text, PlaceId>()
+  for id: PlaceId, place in district.places { ids[place.name] = id }
+  for at, road in given.roads {
+    from = ids.get(road.from) else panic("a road starts at a listed place")
+    to = ids.get(road.to) else panic("a road ends at a listed place")
+    district.roads.push(Road {
+      name: road.name,
+      ends: (from, to),
+      hours: road.hours,
+      people_per_hour: road.people_per_hour,
+      closes_at: closing_hours[at],
+    })
+  }
+
+  district
+}
+
+pub fn District.population(self) -> Int { @places.sum(place => place.residents) }
+
+// The hour by which everyone has to be off this road. Nothing is known about the river after the
+// forecast ends, so no road is trusted beyond that.
+pub fn District.open_until(self, road: Road) -> Hour {
+  min(road.closes_at else @last_hour, @last_hour)
+}
