@@ -1,0 +1,85 @@
+// What makes a plan valid. Only claims use these definitions, and they share no code with the
+// program. Places and roads are given by their positions in the district.
+import ./districts { District }
+import ./plans { Group, Leg }
+
+pub spec fn position(group: Group, leg_count: Int) -> Int {
+  Int(group.legs.get(leg_count - 1)?.to else group.village)
+}
+
+// The hour at which the group finishes this many legs.
+pub spec fn ready_at(district: District, group: Group, leg_count: Int) -> Int {
+  leg = group.legs.get(leg_count - 1) else return 0
+  leg.hour + (district.roads.get(Int(leg.road))?.hours else 0)
+}
+
+// This leg takes a real road from where the group is, and doesn't start before the group is there.
+pub spec fn is_walkable(district: District, group: Group, at: Int) -> Bool {
+  leg = group.legs.get(at) else return false
+  road = district.roads.get(Int(leg.road)) else return false
+  ends = (Int(road.ends.0), Int(road.ends.1))
+  from = position(group, at)
+  (ends == (from, Int(leg.to)) or ends == (Int(leg.to), from))
+    and leg.hour >= ready_at(district, group, at)
+}
+
+// The group is off the road by the time that it closes, and by the end of the forecast.
+pub spec fn is_dry(district: District, leg: Leg) -> Bool {
+  road = district.roads.get(Int(leg.road)) else return false
+  leg.hour + road.hours <= district.last_hour
+    and if road.closes_at is some(closing) { leg.hour + road.hours <= closing }
+}
+
+pub spec fn has_safe_route(district: District, group: Group) -> Bool {
+  every at, leg in group.legs { is_walkable(district, group, at) and is_dry(district, leg) }
+}
+
+pub spec fn residents(district: District, place: Int) -> Int {
+  district.places.get(place)?.residents else 0
+}
+
+pub spec fn capacity(district: District, place: Int) -> Int {
+  district.places.get(place)?.capacity else 0
+}
+
+pub spec fn people_per_hour(district: District, road: Int) -> Int {
+  district.roads.get(road)?.people_per_hour else 0
+}
+
+pub spec fn sent_from(groups: [Group], place: Int) -> Int {
+  groups.sum(group => if Int(group.village) == place { group.people } else { 0 })
+}
+
+pub spec fn sent_to(groups: [Group], place: Int) -> Int {
+  groups.sum(group => if position(group, group.legs.size) == place { group.people } else { 0 })
+}
+
+pub spec fn group_traffic(legs: [Leg], people: Int, road: Int, hour: Int) -> Int {
+  legs.sum(leg => if Int(leg.road) == road and leg.hour == hour { people } else { 0 })
+}
+
+// How many people step onto this road in this hour, from both of its ends together.
+pub spec fn traffic(groups: [Group], road: Int, hour: Int) -> Int {
+  groups.sum(group => group_traffic(group.legs, group.people, road, hour))
+}
+
+pub spec fn sends_only_residents(district: District, groups: [Group]) -> Bool {
+  every place: Int { sent_from(groups, place) <= residents(district, place) }
+}
+
+pub spec fn fits_shelters(district: District, groups: [Group]) -> Bool {
+  every place: Int { sent_to(groups, place) <= capacity(district, place) }
+}
+
+pub spec fn fits_roads(district: District, groups: [Group]) -> Bool {
+  every road: Int, hour: Int {
+    traffic(groups, road, hour) <= people_per_hour(district, road)
+  }
+}
+
+pub spec fn is_valid(district: District, groups: [Group]) -> Bool {
+  every group in groups { has_safe_route(district, group) }
+    and sends_only_residents(district, groups)
+    and fits_shelters(district, groups)
+    and fits_roads(district, groups)
+}

@@ -1,0 +1,59 @@
+// Districts and plans that several modules' tests share.
+import ./districts { District, Place, PlaceId, Road, RoadId }
+import ./plans { Group, Leg }
+import ./scenario { Hour, People, WalkingHours }
+
+pub fn place_id(district: District, name: Str) -> PlaceId {
+  at = district.places.find_where(place => place.name == name) else panic("no such place")
+  PlaceId.at(district.places, at)
+}
+
+pub fn road_id(district: District, name: Str) -> RoadId {
+  at = district.roads.find_where(road => road.name == name) else panic("no such road")
+  RoadId.at(district.roads, at)
+}
+
+pub fn add_road(
+  edit district: District,
+  name: Str,
+  between: (Str, Str),
+  hours: WalkingHours,
+  people_per_hour: People,
+  closes_at: Hour? = none,
+) {
+  ends = (place_id(district, between.0), place_id(district, between.1))
+  district.roads.push(Road { name, ends, hours, people_per_hour, closes_at })
+}
+
+// Two villages' lanes meet at a bazar, and one dyke leads from there to the school.
+pub fn fork() -> District {
+  places: List<Place> = [
+    Place { name: "North", residents: 100 },
+    Place { name: "South", residents: 80 },
+    Place { name: "School", capacity: 150 },
+    Place { name: "Bazar" },
+  ]
+
+  var district = District { places, roads: [], last_hour: 8 }
+  add_road(edit district, "North Lane", ("North", "Bazar"), 1, 100, closes_at: 2)
+  add_road(edit district, "South Lane", ("Bazar", "South"), 1, 100)
+  add_road(edit district, "Dyke", ("Bazar", "School"), 2, 60, closes_at: 6)
+  district
+}
+
+// Each leg is an hour, a road and the place that it leads to.
+pub fn group(district: District, village: Str, people: People, legs: [(Size, Str, Str)]) -> Group {
+  Group {
+    village: place_id(district, village),
+    people,
+    legs: legs.map(((hour, road, to)) => {
+      Leg { hour, road: road_id(district, road), to: place_id(district, to) }
+    }),
+  }
+}
+
+// A group in `fork()` that takes its own lane and then the dyke, at these hours.
+pub fn to_school(village: Str, people: People, lane_hour: Size, dyke_hour: Size) -> Group {
+  lane = "{village} Lane"
+  group(fork(), village, people, [(lane_hour, lane, "Bazar"), (dyke_hour, "Dyke", "School")])
+}
