@@ -51,3 +51,8 @@ pub fn District.population(self) -> Int { @places.sum(place => place.residents) 
 pub fn District.open_until(self, road: Road) -> Hour {
   min(road.closes_at else @last_hour, @last_hour)
 }
+
+// Returns none if the road doesn't touch this place.
+pub fn Road.other_end(self, place: PlaceId) -> PlaceId? {
+  if place == @ends.0 { @ends.1 } else if place == @ends.1 { @ends.0 } else { none }
+}

@@ -16,3 +16,14 @@ pub fn Group.place_after(self, leg_count: Size) -> PlaceId {
 }
 
 pub fn Group.destination(self) -> PlaceId { @place_after(@legs.size) }
+
+pub type Obstacle = not_sent | road_closed(RoadId) | shelter_full
+
+// People of one village who need a boat, and the place where it has to fetch them.
+pub data Stranded { village: PlaceId, people: People, place: PlaceId, obstacle: Obstacle }
+
+// What comes of following a plan. The sheltered groups have the hours at which they really walk.
+pub data Outcome { sheltered: List<Group> = [], stranded: List<Stranded> = [] }
+
+pub fn Outcome.sheltered_count(self) -> Int { @sheltered.sum(group => group.people) }
+pub fn Outcome.stranded_count(self) -> Int { @stranded.sum(group => group.people) }

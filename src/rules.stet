@@ -1,7 +1,7 @@
 // What makes a plan valid. Only claims use these definitions, and they share no code with the
 // program. Places and roads are given by their positions in the district.
 import ./districts { District }
-import ./plans { Group, Leg }
+import ./plans { Group, Leg, Outcome, Stranded }
 
 pub spec fn position(group: Group, leg_count: Int) -> Int {
   Int(group.legs.get(leg_count - 1)?.to else group.village)
@@ -82,4 +82,15 @@ pub spec fn is_valid(district: District, groups: [Group]) -> Bool {
     and sends_only_residents(district, groups)
     and fits_shelters(district, groups)
     and fits_roads(district, groups)
+}
+
+pub spec fn stranded_from(stranded: [Stranded], place: Int) -> Int {
+  stranded.sum(group => if Int(group.village) == place { group.people } else { 0 })
+}
+
+pub spec fn counts_everyone_once(district: District, outcome: Outcome) -> Bool {
+  every village: Int {
+    sent_from(outcome.sheltered, village) + stranded_from(outcome.stranded, village)
+      == residents(district, village)
+  }
 }

@@ -1,0 +1,193 @@
+// Plays a plan out in order of time. People keep to their routes, but they queue at a crowded road,
+// and get no further than a closed road or a full shelter. So whatever a plan asks for, the part of
+// it that succeeds is valid.
+import ./districts { District, PlaceId }
+import ./plans { Group, Leg, Obstacle, Outcome, Stranded }
+import ./rules
+import ./scenario { People }
+
+// Some or all of a planned group, on their way. `group` has the legs that they've walked so far.
+type Party {
+  plan_index: Size,
+  group: Group,
+  arrived_at: Size = 0,
+  next_try: Size = 0,  // This is later than `arrived_at` if they've had to queue.
+}
+
+// First come, first served. A tie goes to the group that the plan lists first.
+fn is_ahead(a: Party, b: Party) -> Bool {
+  (a.arrived_at, a.plan_index) < (b.arrived_at, b.plan_index)
+}
+
+type Replay {
+  district: read District,
+  parties: Heap<Party> = Heap(),
+  traffic: Map<(Int, Int), People> = Map(),  // by road and hour
+  occupants: Map<Int, People> = Map(),
+  outcome: Outcome = Outcome {},
+}
+  claim every party in @parties.unordered() { is_safe(@district, party) }
+  claim every group in @outcome.sheltered { rules.has_safe_route(@district, group) }
+  claim every place: Int {
+    rules.sent_to(@outcome.sheltered, place) == (@occupants.get(place) else 0)
+  }
+  claim rules.fits_shelters(@district, @outcome.sheltered)
+  claim every road: Int, hour: Int {
+    (@traffic.get((road, hour)) else 0) <= rules.people_per_hour(@district, road)
+  }
+
+spec fn is_safe(district: District, party: Party) -> Bool {
+  rules.has_safe_route(district, party.group)
+    and party.next_try >= rules.ready_at(district, party.group, party.group.legs.size)
+}
+
+// How many of a village's people are sheltered, stranded or on their way.
+spec fn Replay.counted(self, village: Int) -> Int {
+  rules.sent_from(@outcome.sheltered, village)
+    + rules.stranded_from(@outcome.stranded, village)
+    + @parties.unordered().sum(party => people_from(party.group, village))
+}
+
+spec fn people_from(group: Group, village: Int) -> Int {
+  if Int(group.village) == village { group.people } else { 0 }
+}
+
+// The recorded traffic, less that of the people who are sheltered or on their way.
+spec fn Replay.spare_traffic(self, road: Int, hour: Int) -> Int {
+  (@traffic.get((road, hour)) else 0)
+    - rules.traffic(@outcome.sheltered, road, hour)
+    - @parties.unordered().sum(party => traffic_of(party.group, road, hour))
+}
+
+spec fn traffic_of(group: Group, road: Int, hour: Int) -> Int {
+  rules.group_traffic(group.legs, group.people, road, hour)
+}
+
+// The plan's routes have to join up, and it can't send more people than a village has.
+pub fn run(district: District, plan: [Group]) -> Outcome {
+  claim rules.is_valid(district, result.sheltered)
+  claim rules.counts_everyone_once(district, result)
+
+  var replay = Replay(district, plan)
+  while replay.parties.pop(is_ahead) is some(party) {
+    invariant identical(replay.district, district)
+    invariant every village: Int {
+      replay.counted(village) == rules.residents(district, village)
+    }
+
+    invariant every road: Int, hour: Int { replay.spare_traffic(road, hour) >= 0 }
+
+    match plan[party.plan_index].legs.get(party.group.legs.size) {
+      some(leg) => replay.try_road(party, leg)
+      none => replay.admit(party.group)
+    }
+  }
+
+  replay.outcome
+}
+
+fn Replay.new(district: District, plan: [Group]) -> Replay {
+  claim identical(result.district, district)
+  claim every village: Int {
+    result.counted(village) == rules.residents(district, village)
+  }
+
+  claim every road: Int, hour: Int { result.spare_traffic(road, hour) == 0 }
+
+  var replay = Replay { district }
+  var at_home: List<People> = district.places.map(place => place.residents)
+  for plan_index, group in plan {
+    invariant every village: Int {
+      replay.counted(village) + (at_home.get(village) else 0) == rules.residents(district, village)
+    }
+
+    invariant every road: Int, hour: Int { replay.spare_traffic(road, hour) == 0 }
+
+    at_home[Int(group.village)] -= group.people
+    replay.enqueue(Party { plan_index, group: Group { ..group, legs: [] } })
+  }
+
+  for at, people in at_home {
+    invariant every id: Int {
+      replay.counted(id) + (if id < at { 0 } else { at_home.get(id) else 0 })
+        == rules.residents(district, id)
+    }
+
+    invariant every road: Int, hour: Int { replay.spare_traffic(road, hour) == 0 }
+
+    replay.strand(Group { village: PlaceId.at(district.places, at), people, legs: [] }, :not_sent)
+  }
+
+  replay
+}
+
+// Sends as many of the party along the road as it has room for. The rest try again in an hour.
+fn Replay.try_road(edit self, party: Party, planned: Leg) {
+  proved require is_safe(@district, party)
+  require @district.roads[planned.road].other_end(party.group.destination()) == planned.to
+  claim every id: Int {
+    @counted(id) == (old self).counted(id) + people_from(party.group, id)
+  }
+
+  claim every id: Int, at: Int {
+    @spare_traffic(id, at) >= (old self).spare_traffic(id, at) - traffic_of(party.group, id, at)
+  }
+
+  road = @district.roads[planned.road]
+  hour = max(party.next_try, planned.hour)
+  arrival = hour + road.hours
+  if arrival > @district.open_until(road) {
+    return @strand(party.group, :road_closed(planned.road))
+  }
+
+  edit traffic = @traffic.get_or_insert((Int(planned.road), hour), 0)
+  people = min(party.group.people, road.people_per_hour - traffic)
+  traffic += people
+
+  walking = Group { ..party.group, people, legs: party.group.legs + [Leg { ..planned, hour }] }
+  waiting = Group { ..party.group, people: party.group.people - people }
+  @enqueue(Party { ..party, group: walking, arrived_at: arrival, next_try: arrival })
+  @enqueue(Party { ..party, group: waiting, next_try: hour + 1 })
+}
+
+// Lets in as many of the group as its shelter has room for.
+fn Replay.admit(edit self, group: Group) {
+  proved require rules.has_safe_route(@district, group)
+  claim every id: Int {
+    @counted(id) == (old self).counted(id) + people_from(group, id)
+  }
+
+  claim every id: Int, at: Int {
+    @spare_traffic(id, at) >= (old self).spare_traffic(id, at) - traffic_of(group, id, at)
+  }
+
+  shelter = Int(group.destination())
+  occupants = @occupants.get(shelter) else 0
+  people = min(group.people, @district.places[shelter].capacity - occupants)
+  if people > 0 {
+    @occupants[shelter] = occupants + people
+    @outcome.sheltered.push(Group { ..group, people })
+  }
+
+  @strand(Group { ..group, people: group.people - people }, :shelter_full)
+}
+
+fn Replay.enqueue(edit self, take party: Party) {
+  proved require is_safe(@district, party)
+  claim every id: Int {
+    @counted(id) == (old self).counted(id) + people_from(party.group, id)
+  }
+
+  claim every id: Int, at: Int {
+    @spare_traffic(id, at) == (old self).spare_traffic(id, at) - traffic_of(party.group, id, at)
+  }
+
+  if party.group.people > 0 { @parties.push(party, is_ahead) }
+}
+
+fn Replay.strand(edit self, group: Group, obstacle: Obstacle) {
+  if group.people == 0 { return }
+
+  place = group.destination()
+  @outcome.stranded.push(Stranded { village: group.village, people: group.people, place, obstacle })
+}
