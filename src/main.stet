@@ -2,13 +2,17 @@
 //
 // Reads a scenario from the named file, or from standard input, and prints a report on it.
 import cli
+import glue
 import io
 import json
 import system
 import ./districts { District }
 import ./old_module
+import ./plans { Group }
+import ./replay
 import ./report
 import ./scenario { Scenario }
+import ./validation
 
 // Plans village departures over roads that flood at different hours.
 data Options {
@@ -41,13 +45,27 @@ fn read_scenario(file: cli.File?) -> Scenario {
   }
 }
 
-fn run(options: Options) {
-  given = read_scenario(options.file)
-  district = District(given, old_module.closing_hours(given)) catch e {
-    fail Failure { cause: :old_module_failed, message: "the Python module failed: {e}" }
-  }
+// Returns the district with its closing hours, and the old plan for it.
+fn ask_old_module(given: Scenario) -> (District, List<Group>) {
+  {
+    district = District(given, old_module.closing_hours(given))
+    (district, old_module.plan(given, district))
+  } catch e {
+    message = match e {
+      glue.LibraryError(raised) => "the Python module failed: {raised}"
+      old_module.BadRoute(route) =>
+        "the Python module's route from {route.village} doesn't lead to a shelter"
+    }
 
-  io.write_stdout(report.closings(district)) catch e {
+    fail Failure { cause: :old_module_failed, message }
+  }
+}
+
+fn run(options: Options) {
+  (district, old_plan) = ask_old_module(read_scenario(options.file))
+  violation = validation.first_violation(district, old_plan)
+  replayed = report.old_plan(district, violation, replay.run(district, old_plan))
+  io.write_stdout("{report.closings(district)}\n{replayed}") catch e {
     fail Failure { cause: :write_failed, message: "the output is incomplete: {e}" }
   }
 }

@@ -9,8 +9,8 @@ fn with_tool(scene: fn()) {
 
 test "a scenario comes from a file or from standard input" with scenarios {
   with_tool(() => {
-    expect run_command("lane.json")
-      == CommandResult { stdout: "Roads that close by hour 6\n  Hour  Road\n     2  Lane\n" }
+    expect run_command("lane.json").stdout
+      .contains("50 of 250  Char        not through Lane by hour 2")
     expect run_command("", input: lane) == run_command("lane.json")
   })
 }

@@ -1,13 +1,70 @@
 // Calls the planners' older Python module, legacy/flood_routes.py. old_module.py answers the port.
 import glue
-import ./scenario { Hour, Metres, Reading, Scenario }
+import ./districts { District, PlaceId, RoadId }
+import ./plans { Group, Leg }
+import ./scenario { Hour, Metres, Reading, Scenario, WalkingHours }
+
+pub data NamedRoad { name: Text, ends: (Text, Text), hours: WalkingHours, open_until: Hour }
+pub data BadRoute { village: Text }
 
 pub port OldModule {
   // Returns none if the river stays below this level for the whole forecast.
   closing_hour(forecast: [Reading], floods_at_m: Metres) readonly -> Hour? fails glue.LibraryError
+
+  // Returns the roads that each village takes, and leaves out a village that has no way out.
+  nearest_shelter_plan(villages: [Text], shelters: [Text], roads: [NamedRoad]) readonly
+    -> Map<Text, List<Text>> fails glue.LibraryError
 }
 
 // Returns the hour at which each road closes, in the scenario's order.
 pub fn closing_hours(given: Scenario) -> List<Hour?> {
   given.roads.map(road => OldModule.closing_hour(given.forecast, road.floods_at_m))
+}
+
+// Returns the old plan, in which each village leaves at hour 0 and never waits. It may break the
+// rules, but its routes join up and end at shelters, so it can be replayed.
+pub fn plan(given: Scenario, district: District) -> List<Group> {
+  villages = given.villages.map(village => village.name)
+  shelters: List<Text> = given.shelters.map(shelter => shelter.name)
+  roads = district.roads.map(road => {
+    ends = (district.places[road.ends.0].name, district.places[road.ends.1].name)
+    NamedRoad { name: road.name, ends, hours: road.hours, open_until: district.open_until(road) }
+  })
+
+  routes = OldModule.nearest_shelter_plan(villages, shelters, roads)
+
+  var road_ids = Map<Text, RoadId>(), groups = List<Group>()
+  for id: RoadId, road in district.roads { road_ids[road.name] = id }
+  for village: PlaceId, place in district.places {
+    if place.residents == 0 { continue }
+
+    route = routes.get(place.name) else continue
+    legs = follow(district, road_ids, village, route) else fail BadRoute { village: place.name }
+    group = Group { village, people: place.residents, legs }
+    if not shelters.has(district.places[group.destination()].name) {
+      fail BadRoute { village: place.name }
+    }
+
+    groups.push(group)
+  }
+
+  groups
+}
+
+// Returns none if a road is unknown, or doesn't start where the one before it ends.
+fn follow(
+  district: District,
+  road_ids: Map<Text, RoadId>,
+  village: PlaceId,
+  route: [Text],
+) -> List<Leg>? {
+  var legs = List<Leg>(), place = village, hour = 0
+  for name in route {
+    road = try road_ids.get(name)
+    place = try district.roads[road].other_end(place)
+    legs.push(Leg { hour, road, to: place })
+    hour += district.roads[road].hours
+  }
+
+  legs
 }

@@ -1,9 +1,11 @@
 // A plan is a list of groups. Whoever isn't in one stays at home, and needs a boat.
-import ./districts { PlaceId, RoadId }
+import ./districts { District, PlaceId, RoadId }
 import ./scenario { People }
 
 // The group steps onto `road` at `hour`, and walks along it to `to`.
 pub data Leg { hour: Size, road: RoadId, to: PlaceId }
+
+pub fn Leg.end_hour(self, district: District) -> Int { @hour + district.roads[@road].hours }
 
 // People of one village who leave together and take the same route.
 pub data Group { village: PlaceId, people: People, legs: List<Leg> }
@@ -19,11 +21,11 @@ pub fn Group.destination(self) -> PlaceId { @place_after(@legs.size) }
 
 pub type Obstacle = not_sent | road_closed(RoadId) | shelter_full
 
-// People of one village who need a boat, and the place where it has to fetch them.
-pub data Stranded { village: PlaceId, people: People, place: PlaceId, obstacle: Obstacle }
+// People who need a boat. The group's legs lead to the place where it has to fetch them.
+pub data Stranded { group: Group, obstacle: Obstacle }
 
 // What comes of following a plan. The sheltered groups have the hours at which they really walk.
 pub data Outcome { sheltered: List<Group> = [], stranded: List<Stranded> = [] }
 
 pub fn Outcome.sheltered_count(self) -> Int { @sheltered.sum(group => group.people) }
-pub fn Outcome.stranded_count(self) -> Int { @stranded.sum(group => group.people) }
+pub fn Outcome.stranded_count(self) -> Int { @stranded.sum(stranded => stranded.group.people) }

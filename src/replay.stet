@@ -3,7 +3,7 @@
 // it that succeeds is valid.
 import ./districts { District, PlaceId }
 import ./plans { Group, Leg, Obstacle, Outcome, Stranded }
-import ./rules
+import ./rules { people_from }
 import ./scenario { People }
 
 // Some or all of a planned group, on their way. `group` has the legs that they've walked so far.
@@ -28,6 +28,7 @@ type Replay {
 }
   claim every party in @parties.unordered() { is_safe(@district, party) }
   claim every group in @outcome.sheltered { rules.has_safe_route(@district, group) }
+  claim every each in @outcome.stranded { rules.has_safe_route(@district, each.group) }
   claim every place: Int {
     rules.sent_to(@outcome.sheltered, place) == (@occupants.get(place) else 0)
   }
@@ -48,14 +49,11 @@ spec fn Replay.counted(self, village: Int) -> Int {
     + @parties.unordered().sum(party => people_from(party.group, village))
 }
 
-spec fn people_from(group: Group, village: Int) -> Int {
-  if Int(group.village) == village { group.people } else { 0 }
-}
-
-// The recorded traffic, less that of the people who are sheltered or on their way.
+// The recorded traffic, less that of the people who are sheltered, stranded or on their way.
 spec fn Replay.spare_traffic(self, road: Int, hour: Int) -> Int {
   (@traffic.get((road, hour)) else 0)
     - rules.traffic(@outcome.sheltered, road, hour)
+    - rules.stranded_traffic(@outcome.stranded, road, hour)
     - @parties.unordered().sum(party => traffic_of(party.group, road, hour))
 }
 
@@ -66,6 +64,7 @@ spec fn traffic_of(group: Group, road: Int, hour: Int) -> Int {
 // The plan's routes have to join up, and it can't send more people than a village has.
 pub fn run(district: District, plan: [Group]) -> Outcome {
   claim rules.is_valid(district, result.sheltered)
+  claim rules.strands_safely(district, result)
   claim rules.counts_everyone_once(district, result)
 
   var replay = Replay(district, plan)
@@ -186,8 +185,7 @@ fn Replay.enqueue(edit self, take party: Party) {
 }
 
 fn Replay.strand(edit self, group: Group, obstacle: Obstacle) {
-  if group.people == 0 { return }
+  proved require rules.has_safe_route(@district, group)
 
-  place = group.destination()
-  @outcome.stranded.push(Stranded { village: group.village, people: group.people, place, obstacle })
+  if group.people > 0 { @outcome.stranded.push(Stranded { group, obstacle }) }
 }

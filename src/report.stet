@@ -1,15 +1,22 @@
 // Writes the report that planners read.
+import printf
 import unicode { Align }
-import ./districts { District }
+import ./districts { District, PlaceId }
+import ./plans { Group, Outcome }
+import ./validation { Violation }
 
+type Column { heading: Text, align: Align }
 type Row = List<Text>
 
-fn section(title: Str, columns: [(Str, Align)], rows: [Row]) -> Text {
+fn left(heading: Str) -> Column { Column { heading, align: :left } }
+fn right(heading: Str) -> Column { Column { heading, align: :right } }
+
+fn section(title: Str, columns: [Column], rows: [Row]) -> Text {
   if rows.is_empty() { return "{title}: none\n" }
 
-  headings: Row = columns.map(((heading, _)) => copy heading)
-  lines = unicode.format_table([headings] + rows, columns.map(((_, align)) => align))
-  "{title}\n" + lines.lines().map(line => "  {line}\n").join("")
+  headings = columns.map(column => column.heading)
+  aligned = unicode.format_table([headings] + rows, columns.map(column => column.align))
+  "{title}\n" + aligned.lines().map(line => "  {line}\n").join("")
 }
 
 pub fn closings(district: District) -> Text {
@@ -18,9 +25,97 @@ pub fn closings(district: District) -> Text {
     if road.closes_at is some(hour) { rows.push(["{hour}", road.name]) }
   }
 
-  section(
-    "Roads that close by hour {district.last_hour}",
-    [("Hour", :right), ("Road", :left)],
-    rows,
-  )
+  section("Roads that close by hour {district.last_hour}", [right("Hour"), left("Road")], rows)
+}
+
+pub fn old_plan(district: District, violation: Violation?, outcome: Outcome) -> Text {
+  verdict = match violation {
+    none => "It is valid as written.\n"
+    some(broken) => "It isn't valid as written: {printf.replace_control_chars(broken.message())}.\n"
+      + "In this replay people queue for roads, and stop at a closed road or a full shelter.\n"
+  }
+
+  "OLD PLAN: everyone to the nearest shelter at once\n{verdict}\n" + details(district, outcome)
+}
+
+fn details(district: District, outcome: Outcome) -> Text {
+  [departures(district, outcome), arrivals(district, outcome), boats(district, outcome)].join("\n")
+}
+
+// Lists everyone who sets out, including those who are stranded on the way.
+fn departures(district: District, outcome: Outcome) -> Text {
+  var journeys = outcome.sheltered.map(group => (group, route(district, group)))
+  for stranded in outcome.stranded {
+    if stranded.group.legs.is_empty() { continue }
+    journeys.push((stranded.group, route(district, stranded.group) + ", stranded"))
+  }
+
+  journeys.sort_by(((group, _)) => (group.village, group.legs[0].hour))
+  rows: List<Row> = journeys.map(((group, directions)) => {
+    village = district.places[group.village].name
+    [village, "{group.legs[0].hour}", group.people.with_commas(), directions]
+  })
+
+  section("Departures", [left("Village"), right("Hour"), right("People"), left("Route")], rows)
+}
+
+fn route(district: District, group: Group) -> Text {
+  var steps = List<Text>()
+  for at, leg in group.legs {
+    if at > 0 and leg.hour > group.legs[at - 1].end_hour(district) {
+      steps.push("wait until hour {leg.hour}")
+    }
+
+    steps.push("{district.roads[leg.road].name} to {district.places[leg.to].name}")
+  }
+
+  steps.join(", ")
+}
+
+fn arrivals(district: District, outcome: Outcome) -> Text {
+  var arriving = Map<(PlaceId, Int, PlaceId), Int>()
+  for group in outcome.sheltered {
+    last_leg = group.legs.last() else panic("a village is never a shelter")
+    key = (last_leg.to, last_leg.end_hour(district), group.village)
+    arriving.get_or_insert(key, 0) += group.people
+  }
+
+  var occupants = SideTable<PlaceId, Int>.filled(district.places, 0), rows = List<Row>()
+  for entry in arriving.entry_list().sorted_by(entry => entry.key) {
+    (id, hour, village) = entry.key
+    shelter = district.places[id]
+    occupants[id] += entry.value
+    filled = "{occupants[id].with_commas()} of {shelter.capacity.with_commas()}"
+    from = district.places[village].name
+    rows.push([shelter.name, "{hour}", entry.value.with_commas(), from, filled])
+  }
+
+  columns = [left("Shelter"), right("Hour"), right("People"), left("From"), right("Filled")]
+  section("Arrivals", columns, rows)
+}
+
+fn boats(district: District, outcome: Outcome) -> Text {
+  var waiting = Map<(PlaceId, PlaceId, Text), Int>()
+  for stranded in outcome.stranded {
+    group = stranded.group
+    reason = match stranded.obstacle {
+      :not_sent => "not in the plan"
+      :road_closed(id) =>
+        "not through {district.roads[id].name} by hour {district.open_until(district.roads[id])}"
+      :shelter_full => "the shelter is full"
+    }
+
+    waiting.get_or_insert((group.village, group.destination(), reason), 0) += group.people
+  }
+
+  var rows = List<Row>()
+  for entry in waiting.entry_list().sorted_by(entry => entry.key) {
+    (id, place, reason) = entry.key
+    village = district.places[id]
+    people = "{entry.value.with_commas()} of {village.residents.with_commas()}"
+    rows.push([village.name, people, district.places[place].name, reason])
+  }
+
+  columns = [left("Village"), right("People"), left("Waiting at"), left("Why")]
+  section("Villages that need boats", columns, rows)
 }

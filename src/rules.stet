@@ -46,8 +46,12 @@ pub spec fn people_per_hour(district: District, road: Int) -> Int {
   district.roads.get(road)?.people_per_hour else 0
 }
 
+pub spec fn people_from(group: Group, place: Int) -> Int {
+  if Int(group.village) == place { group.people } else { 0 }
+}
+
 pub spec fn sent_from(groups: [Group], place: Int) -> Int {
-  groups.sum(group => if Int(group.village) == place { group.people } else { 0 })
+  groups.sum(group => people_from(group, place))
 }
 
 pub spec fn sent_to(groups: [Group], place: Int) -> Int {
@@ -55,6 +59,8 @@ pub spec fn sent_to(groups: [Group], place: Int) -> Int {
 }
 
 pub spec fn group_traffic(legs: [Leg], people: Int, road: Int, hour: Int) -> Int {
+  claim if people >= 0 { result >= 0 }
+
   legs.sum(leg => if Int(leg.road) == road and leg.hour == hour { people } else { 0 })
 }
 
@@ -85,7 +91,22 @@ pub spec fn is_valid(district: District, groups: [Group]) -> Bool {
 }
 
 pub spec fn stranded_from(stranded: [Stranded], place: Int) -> Int {
-  stranded.sum(group => if Int(group.village) == place { group.people } else { 0 })
+  stranded.sum(each => people_from(each.group, place))
+}
+
+pub spec fn stranded_traffic(stranded: [Stranded], road: Int, hour: Int) -> Int {
+  claim result >= 0
+
+  stranded.sum(each => group_traffic(each.group.legs, each.group.people, road, hour))
+}
+
+// The rules for roads also hold for those who set out and never reach a shelter.
+pub spec fn strands_safely(district: District, outcome: Outcome) -> Bool {
+  every each in outcome.stranded { has_safe_route(district, each.group) }
+    and every road: Int, hour: Int {
+      traffic(outcome.sheltered, road, hour) + stranded_traffic(outcome.stranded, road, hour)
+        <= people_per_hour(district, road)
+    }
 }
 
 pub spec fn counts_everyone_once(district: District, outcome: Outcome) -> Bool {

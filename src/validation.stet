@@ -23,8 +23,14 @@ pub fn Violation.message(self) -> Text {
   }
 }
 
-// Fails with the first violation that it finds.
-pub fn validate(district: District, groups: [Group]) {
+pub fn first_violation(district: District, groups: [Group]) -> Violation? {
+  claim (result is none) == rules.is_valid(district, groups)
+
+  validate(district, groups) catch violation { return violation }
+  none
+}
+
+fn validate(district: District, groups: [Group]) {
   claim succeeds == rules.is_valid(district, groups)
 
   for group in groups { check_route(district, group) }

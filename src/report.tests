@@ -1,0 +1,47 @@
+import ./replay
+import ./samples { fork, to_school }
+
+test "roads are listed in the order that they close" {
+  var district = fork()
+  district.roads[0].closes_at = 7
+  expect closings(district) == """
+    Roads that close by hour 8
+      Hour  Road
+         6  Dyke
+         7  North Lane
+
+    """
+}
+
+test "a replay's departures, waits, arrivals and boats are all listed" {
+  outcome = replay.run(fork(), [to_school("North", 100, 0, 3), to_school("South", 70, 1, 2)])
+  expect details(fork(), outcome) == """
+    Departures
+      Village  Hour  People  Route
+      North       0      60  North Lane to Bazar, wait until hour 3, Dyke to School
+      North       0      30  North Lane to Bazar, wait until hour 4, Dyke to School
+      North       0      10  North Lane to Bazar, wait until hour 4, Dyke to School, stranded
+      South       1      60  South Lane to Bazar, Dyke to School
+      South       1      10  South Lane to Bazar, wait until hour 4, Dyke to School, stranded
+
+    Arrivals
+      Shelter  Hour  People  From       Filled
+      School      4      60  South   60 of 150
+      School      5      60  North  120 of 150
+      School      6      30  North  150 of 150
+
+    Villages that need boats
+      Village     People  Waiting at  Why
+      North    10 of 100  School      the shelter is full
+      South     10 of 80  South       not in the plan
+      South     10 of 80  School      the shelter is full
+
+    """
+}
+
+test "a name can't send control codes to the terminal" {
+  var district = fork()
+  district.places[0].name = "North\u{1b}[2J"
+  text = old_plan(district, :broken_route(district.places[0].name), replay.run(district, []))
+  expect not text.has(0x1b)
+}
