@@ -1,4 +1,5 @@
 // Districts and plans that several modules' tests share.
+import random
 import ./districts { District, Place, PlaceId, Road, RoadId }
 import ./plans { Group, Leg }
 import ./scenario { Hour, People, WalkingHours }
@@ -56,4 +57,26 @@ pub fn group(district: District, village: Str, people: People, legs: [(Size, Str
 pub fn to_school(village: Str, people: People, lane_hour: Size, dyke_hour: Size) -> Group {
   lane = "{village} Lane"
   group(fork(), village, people, [(lane_hour, lane, "Bazar"), (dyke_hour, "Dyke", "School")])
+}
+
+// Two villages, two shelters and a junction, with up to nine roads that close at any hour.
+pub fn random_district(seed: u64, last_hour: Hour) -> District {
+  var rng = random.new(seed)
+  places: List<Place> = [
+    Place { name: "North", residents: rng.below(20) },
+    Place { name: "South", residents: rng.below(20) },
+    Place { name: "School", capacity: rng.below(20) },
+    Place { name: "College", capacity: rng.below(20) },
+    Place { name: "Bazar" },
+  ]
+
+  var district = District { places, roads: [], last_hour }
+  for number in 0..rng.below(10) {
+    ends = rng.sample(places, 2)
+    closes_at: Hour? = if rng.chance(0.5) { rng.between(0, last_hour) } else { none }
+    between = (ends[0].name[..], ends[1].name[..])
+    add_road(edit district, "Road {number}", between, rng.between(1, 2), rng.below(6), closes_at)
+  }
+
+  district
 }

@@ -1,0 +1,63 @@
+// Makes the new plan from a flow. A flow only counts people, so this decides who they are.
+import ./districts { District, PlaceId }
+import ./flows { Flow }
+import ./plans { Group, Outcome }
+import ./replay
+import ./rules
+import ./scenario { People }
+
+// Makes the new plan, and returns its replay.
+pub fn best_outcome(district: District) -> Outcome {
+  claim if succeeds { rules.is_valid(district, result.sheltered) }
+  claim if succeeds { rules.strands_safely(district, result) }
+  claim if succeeds { rules.counts_everyone_once(district, result) }
+
+  replay.run(district, split_into_groups(district, flows.solve(district)))
+}
+
+fn split_into_groups(district: District, flow: Flow) -> List<Group> {
+  var present = SideTable<PlaceId, List<Group>>.new()
+  for village: PlaceId, place in district.places {
+    present.push([Group { village, people: place.residents, legs: [] }])
+  }
+
+  var on_roads = Heap<(Int, Group)>(), plan = List<Group>()
+  for (move, people) in flow.moves {
+    while on_roads.peek() is some((arrival, _)) and arrival <= move.hour {
+      (_, group) = on_roads.pop(arrives_sooner) else panic("the heap isn't empty")
+      present[group.destination()].push(group)
+    }
+
+    for group in take_people(edit present[move.place], people) {
+      match move.action {
+        :enter_shelter => plan.push(group)
+        :walk(leg) => {
+          walking = Group { ..group, legs: group.legs + [leg] }
+          on_roads.push((leg.end_hour(district), walking), arrives_sooner)
+        }
+      }
+    }
+  }
+
+  plan
+}
+
+fn arrives_sooner(a: (Int, Group), b: (Int, Group)) -> Bool { a.0 < b.0 }
+
+// Takes the latest to arrive, so that travelers keep moving while a village's own people wait at
+// home.
+fn take_people(edit present: List<Group>, people: People) -> List<Group> {
+  var taken = List<Group>(), wanted = people
+  while wanted > 0 {
+    var group = present.pop() else panic("a flow only moves people who are there")
+    if group.people > wanted {
+      present.push(Group { ..group, people: group.people - wanted })
+      group.people = wanted
+    }
+
+    wanted -= group.people
+    taken.push(group)
+  }
+
+  taken
+}

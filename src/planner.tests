@@ -1,0 +1,88 @@
+import ./districts { Place }
+import ./samples { add_road, fork, random_district }
+import ./validation
+
+// A model that knows nothing of flows. Suppose that an hour is chosen for each place. To be
+// sheltered, a person has to live somewhere before its hour, or end somewhere after its hour, or
+// else walk from a place after its hour to another before its hour. This tries every choice for the
+// tightest limit.
+fn tightest_limit(district: District, chosen: [Int] = []) -> Int {
+  if chosen.size < district.places.size {
+    limits =
+      List.filled_by(district.last_hour + 2, hour => tightest_limit(district, chosen + [hour]))
+    return limits.min() else panic("there are choices")
+  }
+
+  var limit = 0
+  for at, place in district.places {
+    if chosen[at] > 0 { limit += place.residents }
+    if chosen[at] <= district.last_hour { limit += place.capacity }
+  }
+
+  for road in district.roads {
+    (a, b) = (chosen[Int(road.ends.0)], chosen[Int(road.ends.1)])
+    for start in 0..=(road.closes_at else district.last_hour) - road.hours {
+      if start >= min(a, b) and start + road.hours < max(a, b) { limit += road.people_per_hour }
+    }
+  }
+
+  limit
+}
+
+test "the new plan shelters as many as a slow model allows" (seed: u64) {
+  district = random_district(seed, last_hour: Int(seed % 5))
+  expect best_outcome(district).sheltered_count() == tightest_limit(district)
+}
+
+test "the new plan is valid as written, and its replay changes nothing" (seed: u64) {
+  district = random_district(seed, last_hour: 10)
+  plan = split_into_groups(district, flows.solve(district))
+  expect validation.first_violation(district, plan) is none
+
+  outcome = replay.run(district, plan)
+  expect outcome.sheltered.size == plan.size and plan.all(group => outcome.sheltered.has(group))
+  expect outcome.stranded.all(stranded => stranded.obstacle is :not_sent)
+}
+
+test "a village walks to a farther shelter, to leave room for one that has no choice" {
+  places: List<Place> = [
+    Place { name: "North", residents: 10 },
+    Place { name: "South", residents: 10 },
+    Place { name: "School", capacity: 10 },
+    Place { name: "College", capacity: 10 },
+  ]
+
+  var district = District { places, roads: [], last_hour: 9 }
+  add_road(edit district, "Lane", ("North", "School"), 1, 10)
+  add_road(edit district, "Path", ("South", "School"), 2, 10, closes_at: 2)
+  add_road(edit district, "Dyke", ("North", "College"), 5, 10, closes_at: 5)
+  expect best_outcome(district).sheltered == [
+    samples.group(district, "South", 10, [(0, "Path", "School")]),
+    samples.group(district, "North", 10, [(0, "Dyke", "College")]),
+  ]
+}
+
+test "people wait at home, unless their own lane is about to close" {
+  var district = fork()
+  district.places[1].residents = 0
+  first = samples.to_school("North", 60, 0, 1)
+  expect best_outcome(district).sheltered == [first, samples.to_school("North", 40, 1, 2)]
+
+  district.roads[0].closes_at = 1
+  expect best_outcome(district).sheltered == [first, samples.to_school("North", 40, 0, 2)]
+}
+
+test "the largest population fits" {
+  most = 4_294_967_295
+  places: List<Place> = [Place { name: "A", residents: most }, Place { name: "B", capacity: most }]
+  var district = District { places, roads: [], last_hour: 3 }
+  add_road(edit district, "Lane", ("A", "B"), 1, most)
+  expect best_outcome(district).sheltered_count() == most
+}
+
+test "an empty district has an empty plan, and one too large for the solver is refused" {
+  expect best_outcome(District { places: [], roads: [], last_hour: 0 }) == Outcome {}
+
+  places = List.filled(9_000, Place { name: "Bazar" })
+  expect best_outcome(District { places, roads: [], last_hour: 65_535 }) fails flows.TooLarge {}
+}
