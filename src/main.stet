@@ -1,6 +1,7 @@
 // shelters [SCENARIO]
 //
-// Reads a scenario from the named file, or from standard input, and prints a report on it.
+// Reads a scenario from the named file, or from standard input, and prints the replays of the
+// old plan and the new one.
 import cli
 import glue
 import io
@@ -8,6 +9,7 @@ import json
 import system
 import ./districts { District }
 import ./old_module
+import ./planner
 import ./plans { Group }
 import ./replay
 import ./report
@@ -63,9 +65,16 @@ fn ask_old_module(given: Scenario) -> (District, List<Group>) {
 
 fn run(options: Options) {
   (district, old_plan) = ask_old_module(read_scenario(options.file))
+  new_outcome = planner.best_outcome(district) catch _ {
+    fail Failure {
+      cause: :bad_scenario,
+      message: "there are too many places, roads and hours to plan",
+    }
+  }
+
   violation = validation.first_violation(district, old_plan)
-  replayed = report.old_plan(district, violation, replay.run(district, old_plan))
-  io.write_stdout("{report.closings(district)}\n{replayed}") catch e {
+  old_outcome = replay.run(district, old_plan)
+  io.write_stdout(report.comparison(district, violation, old_outcome, new_outcome)) catch e {
     fail Failure { cause: :write_failed, message: "the output is incomplete: {e}" }
   }
 }

@@ -2,16 +2,45 @@
 import server/scenarios { CommandResult, run_command, start_command }
 
 const lane: Str = embed "../examples/one-lane.json"
+const jamuna: Str = embed "../examples/jamuna.json"
+const jamuna_report: Str = embed "../examples/jamuna.txt"
 
 fn with_tool(scene: fn()) {
-  scenarios.run(main, autostart: false, files: [("lane.json", lane)], scene)
+  scenarios.run(
+    main,
+    autostart: false,
+    files: [("lane.json", lane), ("jamuna.json", jamuna)],
+    scene,
+  )
 }
 
 test "a scenario comes from a file or from standard input" with scenarios {
   with_tool(() => {
-    expect run_command("lane.json").stdout
-      .contains("50 of 250  Char        not through Lane by hour 2")
-    expect run_command("", input: lane) == run_command("lane.json")
+    expect run_command("jamuna.json") == CommandResult { stdout: jamuna_report }
+    expect run_command("", input: jamuna) == CommandResult { stdout: jamuna_report }
+  })
+}
+
+test "the report says whether the old plan is valid" with scenarios {
+  with_tool(() => {
+    crowded = run_command("lane.json").stdout
+    expect crowded.contains(
+      "It isn't valid as written: Lane is given 250 at hour 0 but carries 100."
+    )
+    expect crowded.contains("50 of 250  Char        not through Lane by hour 2")
+
+    roomy = run_command("", input: lane.replace("250", "100")).stdout
+    expect roomy.contains("It is valid as written.")
+    expect roomy.count("Villages that need boats: none") == 2
+  })
+}
+
+test "a village that's cut off from the start needs boats in both plans" with scenarios {
+  with_tool(() => {
+    flooded = run_command("", input: lane.replace("19.50", "18.00").replace("Char", "চর"))
+    expect flooded.exit_code == 0
+    expect flooded.stdout.count("Departures: none") == 2
+    expect flooded.stdout.count("250 of 250  চর") == 2
   })
 }
 

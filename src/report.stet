@@ -19,7 +19,41 @@ fn section(title: Str, columns: [Column], rows: [Row]) -> Text {
   "{title}\n" + aligned.lines().map(line => "  {line}\n").join("")
 }
 
-pub fn closings(district: District) -> Text {
+// `violation` is what's wrong with the old plan as written, if anything.
+pub fn comparison(
+  district: District,
+  violation: Violation?,
+  old_outcome: Outcome,
+  new_outcome: Outcome,
+) -> Text {
+  title = "Plans for {district.population().with_noun("person", "people")}"
+  columns = [left("Plan"), right("Sheltered"), right("Need a boat"), right("Last arrival")]
+  rows = [totals("Old", district, old_outcome), totals("New", district, new_outcome)]
+  [
+    section(title, columns, rows),
+    closings(district),
+    old_plan(district, violation, old_outcome),
+    new_plan(district, new_outcome),
+  ].join("\n")
+}
+
+fn totals(plan: Str, district: District, outcome: Outcome) -> Row {
+  last_hour = outcome.sheltered.map(group => arrival_hour(district, group)).max()
+  last_arrival = last_hour.map(hour => "hour {hour}") else "none"
+  [
+    plan,
+    outcome.sheltered_count().with_commas(),
+    outcome.stranded_count().with_commas(),
+    last_arrival,
+  ]
+}
+
+fn arrival_hour(district: District, sheltered: Group) -> Int {
+  last_leg = sheltered.legs.last() else panic("a village is never a shelter")
+  last_leg.end_hour(district)
+}
+
+fn closings(district: District) -> Text {
   var rows = List<Row>()
   for road in district.roads.sorted_by(road => district.open_until(road)) {
     if road.closes_at is some(hour) { rows.push(["{hour}", road.name]) }
@@ -28,7 +62,7 @@ pub fn closings(district: District) -> Text {
   section("Roads that close by hour {district.last_hour}", [right("Hour"), left("Road")], rows)
 }
 
-pub fn old_plan(district: District, violation: Violation?, outcome: Outcome) -> Text {
+fn old_plan(district: District, violation: Violation?, outcome: Outcome) -> Text {
   verdict = match violation {
     none => "It is valid as written.\n"
     some(broken) => "It isn't valid as written: {printf.replace_control_chars(broken.message())}.\n"
@@ -36,6 +70,10 @@ pub fn old_plan(district: District, violation: Violation?, outcome: Outcome) -> 
   }
 
   "OLD PLAN: everyone to the nearest shelter at once\n{verdict}\n" + details(district, outcome)
+}
+
+fn new_plan(district: District, outcome: Outcome) -> Text {
+  "NEW PLAN: departures spread across roads and hours\n\n" + details(district, outcome)
 }
 
 fn details(district: District, outcome: Outcome) -> Text {
@@ -75,8 +113,7 @@ fn route(district: District, group: Group) -> Text {
 fn arrivals(district: District, outcome: Outcome) -> Text {
   var arriving = Map<(PlaceId, Int, PlaceId), Int>()
   for group in outcome.sheltered {
-    last_leg = group.legs.last() else panic("a village is never a shelter")
-    key = (last_leg.to, last_leg.end_hour(district), group.village)
+    key = (group.destination(), arrival_hour(district, group), group.village)
     arriving.get_or_insert(key, 0) += group.people
   }
 
