@@ -4,6 +4,7 @@
 // can still be walked, and waiting joins a place to itself an hour later. People enter at their
 // village at hour 0, and leave through a shelter's door, which is one node for all hours.
 import graph
+import ./cuts { Cut }
 import ./districts { District, PlaceId, RoadId }
 import ./plans { Leg }
 import ./scenario { People }
@@ -22,8 +23,8 @@ const max_graph_size = 1 << 30     // The graph library's limit on nodes and on 
 pub type Action = walk(Leg) | enter_shelter
 pub data Move { hour: Size, place: PlaceId, action: Action }
 
-// `moves` says how many people make each move, in order of time.
-pub data Flow { moves: List<(Move, People)> }
+// `moves` says how many people make each move, in order of time. `cut` is a minimum cut.
+pub data Flow { moves: List<(Move, People)>, cut: Cut }
 
 pub data TooLarge {}
 
@@ -112,5 +113,16 @@ pub fn solve(district: District) -> Flow {
     if flow.edge_flows[edge] > 0 { moves.push((move, flow.edge_flows[edge])) }
   }
 
-  Flow { moves }
+  // Any number of people can wait, so a place that's on the source's side stays there.
+  var inside_from = List<Size>()
+  for id: PlaceId, _ in district.places {
+    var hour = 0
+    while hour <= district.last_hour and not flow.is_source_side[network.node(id, hour)] {
+      hour += 1
+    }
+
+    inside_from.push(hour)
+  }
+
+  Flow { moves, cut: Cut { inside_from } }
 }

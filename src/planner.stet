@@ -8,11 +8,17 @@ import ./scenario { People }
 
 // Makes the new plan, and returns its replay.
 pub fn best_outcome(district: District) -> Outcome {
-  claim if succeeds { rules.is_valid(district, result.sheltered) }
-  claim if succeeds { rules.strands_safely(district, result) }
-  claim if succeeds { rules.counts_everyone_once(district, result) }
+  claim if succeeds { rules.keeps_every_rule(district, result) }
+  claim if succeeds {
+    rules.no_plan_shelters_more(district, rules.headcount(result.sheltered))
+  }
 
-  replay.run(district, split_into_groups(district, flows.solve(district)))
+  flow = flows.solve(district)
+  outcome = replay.run(district, split_into_groups(district, flow))
+
+  // Nothing is proved about the solver, so its cut has to show that no plan could do better.
+  if outcome.sheltered_count() != flow.cut.limit(district) { panic("the new plan isn't the best") }
+  outcome
 }
 
 fn split_into_groups(district: District, flow: Flow) -> List<Group> {

@@ -3,6 +3,7 @@ import printf
 import unicode { Align }
 import ./districts { District, PlaceId }
 import ./plans { Group, Outcome }
+import ./rules
 import ./validation { Violation }
 
 type Column { heading: Text, align: Align }
@@ -26,6 +27,10 @@ pub fn comparison(
   old_outcome: Outcome,
   new_outcome: Outcome,
 ) -> Text {
+  proved require rules.keeps_every_rule(district, old_outcome)
+  proved require rules.keeps_every_rule(district, new_outcome)
+  proved require rules.headcount(new_outcome.sheltered) >= rules.headcount(old_outcome.sheltered)
+
   title = "Plans for {district.population().with_noun("person", "people")}"
   columns = [left("Plan"), right("Sheltered"), right("Need a boat"), right("Last arrival")]
   rows = [totals("Old", district, old_outcome), totals("New", district, new_outcome)]

@@ -115,3 +115,17 @@ pub spec fn counts_everyone_once(district: District, outcome: Outcome) -> Bool {
       == residents(district, village)
   }
 }
+
+pub spec fn keeps_every_rule(district: District, outcome: Outcome) -> Bool {
+  is_valid(district, outcome.sheltered)
+    and strands_safely(district, outcome)
+    and counts_everyone_once(district, outcome)
+}
+
+pub spec fn headcount(groups: [Group]) -> Int { groups.sum(group => group.people) }
+
+pub spec fn no_plan_shelters_more(district: District, people: Int) -> Bool {
+  every plan: List<Group> {
+    if is_valid(district, plan) { headcount(plan) <= people }
+  }
+}

@@ -1,0 +1,222 @@
+// Shows that a cut limits every valid plan. A plan's load on a cut counts each person who meets it.
+// Everyone meets it at least once, and a valid plan loads no part of it beyond its limit.
+part of cuts
+
+spec fn Cut.is_inside(self, place: Int, hour: Int) -> Bool {
+  hour >= (@inside_from.get(place) else 0)
+}
+
+spec fn Cut.leads_outside(self, district: District, id: Int, hour: Int) -> Bool {
+  road = district.roads.get(id) else return false
+  (one, other) = (Int(road.ends.0), Int(road.ends.1))
+  arrival = hour + road.hours
+  arrival <= district.open_until(road)
+    and ((@is_inside(one, hour) and not @is_inside(other, arrival))
+      or (@is_inside(other, hour) and not @is_inside(one, arrival)))
+}
+
+spec fn Cut.place_limit(self, district: District, place: Int) -> Int {
+  (if @is_inside(place, 0) { 0 } else { rules.residents(district, place) })
+    + (if @is_inside(place, district.last_hour) { rules.capacity(district, place) } else { 0 })
+}
+
+spec fn Cut.place_load(self, district: District, plan: [Group], place: Int) -> Int {
+  (if @is_inside(place, 0) { 0 } else { rules.sent_from(plan, place) })
+    + (if @is_inside(place, district.last_hour) { rules.sent_to(plan, place) } else { 0 })
+}
+
+spec fn Cut.hour_limit(self, district: District, road: Int, hour: Int) -> Int {
+  if @leads_outside(district, road, hour) { rules.people_per_hour(district, road) } else { 0 }
+}
+
+spec fn Cut.hour_load(self, district: District, plan: [Group], road: Int, hour: Int) -> Int {
+  if @leads_outside(district, road, hour) { rules.traffic(plan, road, hour) } else { 0 }
+}
+
+spec fn Cut.road_limit(self, district: District, road: Int) -> Int {
+  range_list(0, district.last_hour).sum(hour => @hour_limit(district, road, hour))
+}
+
+spec fn Cut.road_load(self, district: District, plan: [Group], road: Int) -> Int {
+  range_list(0, district.last_hour).sum(hour => @hour_load(district, plan, road, hour))
+}
+
+spec fn Cut.places_load(self, district: District, plan: [Group]) -> Int {
+  range_list(0, district.places.size).sum(place => @place_load(district, plan, place))
+}
+
+spec fn Cut.roads_load(self, district: District, plan: [Group]) -> Int {
+  range_list(0, district.roads.size).sum(road => @road_load(district, plan, road))
+}
+
+proof fn limits_every_plan(district: District, cut: Cut, plan: [Group]) {
+  require rules.is_valid(district, plan)
+  claim rules.headcount(plan)
+    <= range_list(0, district.places.size).sum(place => cut.place_limit(district, place))
+      + range_list(0, district.roads.size).sum(road => cut.road_limit(district, road))
+
+  everyone_meets_the_cut(district, cut, plan)
+  sum_le(
+    range_list(0, district.places.size),
+    place => cut.place_load(district, plan, place),
+    place => cut.place_limit(district, place),
+  )
+  prove every road in 0..district.roads.size {
+    cut.road_load(district, plan, road) <= cut.road_limit(district, road)
+  } by {
+    sum_le(
+      range_list(0, district.last_hour),
+      hour => cut.hour_load(district, plan, road, hour),
+      hour => cut.hour_limit(district, road, hour),
+    )
+  }
+
+  sum_le(
+    range_list(0, district.roads.size),
+    road => cut.road_load(district, plan, road),
+    road => cut.road_limit(district, road),
+  )
+}
+
+proof fn everyone_meets_the_cut(district: District, cut: Cut, plan: [Group]) {
+  require rules.is_valid(district, plan)
+  claim rules.headcount(plan) <= cut.places_load(district, plan) + cut.roads_load(district, plan)
+
+  if plan.last() is some(group) {
+    rest = plan[..plan.size - 1]
+    prove plan == rest + [group]
+    stays_valid_without(district, rest, group)
+    everyone_meets_the_cut(district, cut, rest)
+    loads_places(district, cut, rest, group)
+    loads_roads(district, cut, rest, group)
+    stays_inside(district, cut, group, group.legs.size)
+  }
+}
+
+proof fn stays_valid_without(district: District, rest: [Group], group: Group) {
+  require rules.is_valid(district, rest + [group])
+  claim rules.is_valid(district, rest) and rules.has_safe_route(district, group)
+  claim group.people <= rules.residents(district, Int(group.village))
+  claim group.people <= rules.capacity(district, rules.position(group, group.legs.size))
+
+  prove rules.sent_from(rest + [group], Int(group.village)) >= group.people
+  prove rules.sent_to(rest + [group], rules.position(group, group.legs.size)) >= group.people
+  prove every place: Int {
+    rules.sent_from(rest, place) <= rules.sent_from(rest + [group], place)
+  }
+
+  prove every place: Int {
+    rules.sent_to(rest, place) <= rules.sent_to(rest + [group], place)
+  }
+
+  prove every road: Int, hour: Int {
+    rules.traffic(rest, road, hour) <= rules.traffic(rest + [group], road, hour)
+  }
+}
+
+// A group that starts inside is still inside after these legs, unless one of them leads outside.
+proof fn stays_inside(district: District, cut: Cut, group: Group, walked: Int) {
+  require rules.has_safe_route(district, group), 0 <= walked <= group.legs.size
+  claim rules.ready_at(district, group, walked) <= district.last_hour
+  claim not cut.is_inside(Int(group.village), 0)
+    or cut.is_inside(rules.position(group, walked), rules.ready_at(district, group, walked))
+    or any leg in group.legs { cut.leads_outside(district, Int(leg.road), leg.hour) }
+
+  if walked > 0 {
+    stays_inside(district, cut, group, walked - 1)
+    prove rules.is_walkable(district, group, walked - 1)
+      and rules.is_dry(district, group.legs[walked - 1])
+  }
+}
+
+proof fn loads_places(district: District, cut: Cut, rest: [Group], group: Group) {
+  spec village = Int(group.village)
+  spec shelter = rules.position(group, group.legs.size)
+  spec gain = cut.places_load(district, rest + [group]) - cut.places_load(district, rest)
+
+  require group.people <= rules.residents(district, village)
+  require group.people <= rules.capacity(district, shelter)
+
+  claim gain >= 0
+  claim if not cut.is_inside(village, 0) or cut.is_inside(shelter, district.last_hour) {
+    gain >= group.people
+  }
+
+  sum_gains(
+    district.places.size,
+    place => cut.place_load(district, rest, place),
+    place => cut.place_load(district, rest + [group], place),
+    if cut.is_inside(village, 0) { shelter } else { village },
+  )
+}
+
+proof fn loads_roads(district: District, cut: Cut, rest: [Group], group: Group) {
+  spec gain = cut.roads_load(district, rest + [group]) - cut.roads_load(district, rest)
+  claim gain >= 0
+  claim every leg in group.legs {
+    if cut.leads_outside(district, Int(leg.road), leg.hour) { gain >= group.people }
+  } by {
+    loads_one_hour(district, cut, rest, group, Int(leg.road), leg.hour)
+  }
+
+  loads_one_hour(district, cut, rest, group, 0, 0)
+}
+
+proof fn loads_one_hour(
+  district: District,
+  cut: Cut,
+  rest: [Group],
+  group: Group,
+  road: Int,
+  hour: Int,
+) {
+  spec plan = rest + [group]
+  spec gain = cut.roads_load(district, plan) - cut.roads_load(district, rest)
+  claim gain >= 0
+  claim if cut.leads_outside(district, road, hour) {
+    gain >= rules.group_traffic(group.legs, group.people, road, hour)
+  }
+
+  prove every id in 0..district.roads.size {
+    cut.road_load(district, plan, id) - cut.road_load(district, rest, id)
+      >= cut.hour_load(district, plan, id, hour) - cut.hour_load(district, rest, id, hour)
+      >= 0
+  } by {
+    sum_gains(
+      district.last_hour,
+      at => cut.hour_load(district, rest, id, at),
+      at => cut.hour_load(district, plan, id, at),
+      hour,
+    )
+  }
+
+  sum_gains(
+    district.roads.size,
+    id => cut.road_load(district, rest, id),
+    id => cut.road_load(district, plan, id),
+    road,
+  )
+}
+
+// If no term of a sum falls, then the sum gains at least as much as any one term does.
+proof fn sum_gains(count: Int, low: fn(Int) -> Int, high: fn(Int) -> Int, chosen: Int) {
+  spec gain = range_list(0, count).sum(high) - range_list(0, count).sum(low)
+
+  require every at in 0..count { low(at) <= high(at) }
+
+  claim gain >= 0
+  claim if 0 <= chosen < count { gain >= high(chosen) - low(chosen) }
+
+  if count > 0 { sum_gains(count - 1, low, high, chosen) }
+}
+
+proof fn sum_of_a_range(count: Int, term: fn(Int) -> Int, start: Int, end: Int, value: Int) {
+  require start >= 0,
+    every at in 0..count {
+      term(at) == if start <= at < end { value } else { 0 }
+    }
+
+  claim range_list(0, count).sum(term) == max(min(end, count) - start, 0) * value
+
+  if count > 0 { sum_of_a_range(count - 1, term, start, end, value) }
+}
