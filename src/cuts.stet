@@ -18,6 +18,7 @@ pub fn Cut.limit(self, district: District) -> Int {
 
   var total = 0
   for id, place in district.places {
+    // The lemmas speak of the limit as a sum over places and a sum over roads.
     invariant total == range_list(0, id).sum(each => @place_limit(district, each))
 
     if @inside_from[id] > 0 { total += place.residents }

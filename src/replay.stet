@@ -69,7 +69,6 @@ pub fn run(district: District, plan: [Group]) -> Outcome {
 
   var replay = Replay(district, plan)
   while replay.parties.pop(is_ahead) is some(party) {
-    invariant identical(replay.district, district)
     invariant every village: Int {
       replay.counted(village) == rules.residents(district, village)
     }
@@ -96,10 +95,6 @@ fn Replay.new(district: District, plan: [Group]) -> Replay {
   var replay = Replay { district }
   var at_home: List<People> = district.places.map(place => place.residents)
   for plan_index, group in plan {
-    invariant every village: Int {
-      replay.counted(village) + (at_home.get(village) else 0) == rules.residents(district, village)
-    }
-
     invariant every road: Int, hour: Int { replay.spare_traffic(road, hour) == 0 }
 
     at_home[Int(group.village)] -= group.people

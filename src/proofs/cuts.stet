@@ -63,19 +63,7 @@ proof fn limits_every_plan(district: District, cut: Cut, plan: [Group]) {
   )
   prove every road in 0..district.roads.size {
     cut.road_load(district, plan, road) <= cut.road_limit(district, road)
-  } by {
-    sum_le(
-      range_list(0, district.last_hour),
-      hour => cut.hour_load(district, plan, road, hour),
-      hour => cut.hour_limit(district, road, hour),
-    )
   }
-
-  sum_le(
-    range_list(0, district.roads.size),
-    road => cut.road_load(district, plan, road),
-    road => cut.road_limit(district, road),
-  )
 }
 
 proof fn everyone_meets_the_cut(district: District, cut: Cut, plan: [Group]) {
@@ -99,14 +87,8 @@ proof fn stays_valid_without(district: District, rest: [Group], group: Group) {
   claim group.people <= rules.residents(district, Int(group.village))
   claim group.people <= rules.capacity(district, rules.position(group, group.legs.size))
 
-  prove rules.sent_from(rest + [group], Int(group.village)) >= group.people
-  prove rules.sent_to(rest + [group], rules.position(group, group.legs.size)) >= group.people
   prove every place: Int {
     rules.sent_from(rest, place) <= rules.sent_from(rest + [group], place)
-  }
-
-  prove every place: Int {
-    rules.sent_to(rest, place) <= rules.sent_to(rest + [group], place)
   }
 
   prove every road: Int, hour: Int {
@@ -122,11 +104,7 @@ proof fn stays_inside(district: District, cut: Cut, group: Group, walked: Int) {
     or cut.is_inside(rules.position(group, walked), rules.ready_at(district, group, walked))
     or any leg in group.legs { cut.leads_outside(district, Int(leg.road), leg.hour) }
 
-  if walked > 0 {
-    stays_inside(district, cut, group, walked - 1)
-    prove rules.is_walkable(district, group, walked - 1)
-      and rules.is_dry(district, group.legs[walked - 1])
-  }
+  if walked > 0 { stays_inside(district, cut, group, walked - 1) }
 }
 
 proof fn loads_places(district: District, cut: Cut, rest: [Group], group: Group) {
