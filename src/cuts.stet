@@ -4,7 +4,7 @@
 // Each sheltered person starts outside, or ends inside, or walks from inside to outside. So the
 // villages, shelters and roads where that can happen put a limit on every plan, whatever the cut
 // is.
-import ./districts { District, Road }
+import ./districts { District }
 import ./plans { Group }
 import ./rules
 

@@ -69,3 +69,13 @@ test "lost output exits with 3" with scenarios {
     expect process.wait_for_exit(1m) == 3
   })
 }
+
+test "a route from Python that goes nowhere is blamed on the module" {
+  var routes = Map<Text, List<Text>>()
+  routes["Char"] = ["Ferry"]
+  old_module.OldModule.nearest_shelter_plan.answer_next(routes)
+  expect ask_old_module(scenario.parse(lane)) fails Failure {
+    cause: :old_module_failed,
+    message: "the Python module's route from Char doesn't lead to a shelter",
+  }
+}

@@ -1,3 +1,5 @@
+import ./districts
+
 const lane: Str = embed "../examples/one-lane.json"
 
 fn parse_with(before: Str, after: Str) -> Scenario { parse(lane.replace(before, after)) }
@@ -34,4 +36,13 @@ test "a value out of range or a misspelled field is refused" {
   expect parse_with("19.50", "19.505") fails json.Error { path: "roads[0].floods_at_m", .. }
   expect parse_with(`"roads"`, `"junction": [], "roads"`) fails json.Error { .. }
   expect parse_with("250", `4294967295 }, { "name": "Para", "people": 1`) fails :too_many_people
+}
+
+test "damaged input is refused, or else makes a district" (position: u16, new_byte: u8?) {
+  var input = copy lane.bytes
+  index = Int(position) % input.size
+  if new_byte is some(byte) { input[index] = byte } else { input.truncate(index) }
+
+  parsed = parse(input) catch _ { return }
+  expect districts.District(parsed, [none]).roads.size == 1
 }

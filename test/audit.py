@@ -1,0 +1,118 @@
+#!/usr/bin/env python3
+"""Runs the built command on generated districts, and checks the rules against what it prints."""
+import json
+import os
+import random
+import re
+import subprocess
+from collections import Counter
+
+
+def generate(rng, side, last_hour):
+    """A square grid of places, beside a river that rises steadily from 19 m to 22 m."""
+    scenario = {"villages": [], "shelters": [], "junctions": [], "roads": []}
+    scenario["forecast"] = [{"hour": 0, "level_m": 19}, {"hour": last_hour, "level_m": 22}]
+    largest_village = rng.choice([100, 3000]) if side < 10 else 3000
+    for x in range(side):
+        for y in range(side):
+            name, kind = f"P{x}-{y}", rng.random()
+            if kind < 0.55:
+                scenario["villages"].append({"name": name, "people": rng.randint(0, largest_village)})
+            elif kind < 0.7:
+                scenario["shelters"].append({"name": name, "capacity": rng.randint(0, 10000)})
+            else:
+                scenario["junctions"].append(name)
+
+            for to_x, to_y in [(x + 1, y), (x, y + 1)]:
+                if to_x < side and to_y < side:
+                    scenario["roads"].append({
+                        "name": f"R{len(scenario['roads'])}",
+                        "from": name,
+                        "to": f"P{to_x}-{to_y}",
+                        "hours": rng.randint(1, 3),
+                        "people_per_hour": rng.randint(0, 500),
+                        "floods_at_m": rng.randint(1880, 2250) / 100,
+                    })
+    return scenario
+
+
+def table(text, title):
+    """The rows of the first table with this title, with each cell that is a number as an int."""
+    block = next(block for block in text.split("\n\n") if block.startswith(title))
+    rows = [re.split(r"  +", line.strip()) for line in block.splitlines()[2:]]
+    return [[number(cell) if re.fullmatch(r"[\d,]+", cell) else cell for cell in row] for row in rows]
+
+
+def number(cell):
+    return int(cell.split(" of ")[0].replace(",", ""))
+
+
+def walk(scenario, departures):
+    """Follows the printed directions. Returns who arrives where and when, and who is stranded where."""
+    roads = {road["name"]: road for road in scenario["roads"]}
+    last_hour = scenario["forecast"][-1]["hour"]
+    traffic, arrived, stranded = Counter(), Counter(), Counter()
+    for village, hour, people, directions in departures:
+        place = village
+        for step in directions.removesuffix(", stranded").split(", "):
+            if step.startswith("wait until hour "):
+                assert int(step.split()[-1]) > hour, directions
+                hour = int(step.split()[-1])
+                continue
+
+            name, to = step.split(" to ")
+            road = roads[name]
+            assert {place, to} == {road["from"], road["to"]}, directions
+            traffic[name, hour] += people
+            assert traffic[name, hour] <= road["people_per_hour"], f"{name} is overloaded"
+
+            place, hour = to, hour + road["hours"]
+            headroom_cm = round(road["floods_at_m"] * 100) - 1900
+            assert hour <= last_hour and 300 * hour <= headroom_cm * last_hour, f"{name} is flooded"
+
+        if directions.endswith(", stranded"):
+            stranded[village, place] += people
+        else:
+            arrived[village, place, hour] += people
+    return arrived, stranded
+
+
+def audit_plan(scenario, text):
+    """Checks one plan's tables. Returns how many are sheltered, and how many need a boat."""
+    arrived, stranded = walk(scenario, table(text, "Departures"))
+
+    listed, occupants, counted = Counter(), Counter(), Counter()
+    capacities = {shelter["name"]: shelter["capacity"] for shelter in scenario["shelters"]}
+    for shelter, hour, people, village, filled in table(text, "Arrivals"):
+        listed[village, shelter, hour] += people
+        counted[village] += people
+        occupants[shelter] += people
+        assert number(filled) == occupants[shelter] <= capacities[shelter], f"{shelter} is overfilled"
+    assert listed == arrived, "the arrivals don't match the departures"
+
+    away_from_home = Counter()
+    for village, people, place, _ in table(text, "Villages that need boats"):
+        counted[village] += number(people)
+        if place != village:
+            away_from_home[village, place] += number(people)
+    assert away_from_home == stranded, "the boats don't match the departures"
+
+    residents = Counter({village["name"]: village["people"] for village in scenario["villages"]})
+    assert counted == residents, "somebody isn't counted exactly once"
+    return [occupants.total(), counted.total() - occupants.total()]
+
+
+def audit(seed, side, last_hour):
+    """Returns whether the old plan shelters anyone and is valid as written."""
+    print(f"seed {seed}, {side * side} places, {last_hour} hours")
+    scenario = generate(random.Random(seed), side, last_hour)
+    report = subprocess.check_output([os.environ["PROGRAM"]], input=json.dumps(scenario), text=True)
+    old, new = (audit_plan(scenario, text) for text in report.split("NEW PLAN"))
+    assert [row[1:3] for row in table(report, "Plans for")] == [old, new], "the totals are wrong"
+    assert new[0] >= old[0], "the new plan shelters fewer people"
+    return old[0] > 0 and "It is valid as written." in report
+
+
+verdicts = {audit(seed, side=2 + seed % 4, last_hour=1 + seed % 23) for seed in range(100)}
+assert verdicts == {True, False}, "the districts should have both valid and invalid old plans"
+audit(seed=0, side=30, last_hour=72)
