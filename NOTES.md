@@ -15,3 +15,18 @@
 4. Every person is counted exactly once, as sheltered or as needing a boat.
 5. Everyone who is counted as sheltered has a route that they can really walk, from home to the shelter.
 6. The new plan never shelters fewer people than a valid old one.
+
+## Other rules
+- The river moves in a straight line between readings, and a closing time is rounded down to the hour.
+- People may step off a road at the very hour that it closes. A closed road stays closed if the river falls.
+- Nobody walks after the forecast's last reading, even on a road that would stay dry.
+- Only roads flood. People may wait at any place, and may pass a shelter or wait outside it without taking up its room.
+- Among the plans that shelter the most, the new one keeps down the hours spent outside a shelter. An hour in a
+  village counts 2, one at the roadside 3, and one of walking 4.
+- In the new plan, whoever needs a boat stays at home.
+- The old plan's nearest shelter is the fewest hours away, on roads that are dry for someone who leaves at
+  hour 0. A tie goes to the name that sorts first, and a village with no such route stays at home.
+- In a replay, roads and shelters take people in the order that they get there, and a tie goes to the village
+  that's listed first. Nobody who is stopped tries another road or shelter.
+- Names are matched exactly as they're spelled.
+- A scenario is refused if (places + roads) × (last hour + 2) is over 2^29, which is beyond the flow solver.
