@@ -1,4 +1,5 @@
 // These tests call the real Python module.
+import ./samples
 
 // The river rises, falls, and then rises higher.
 const two_crests: List<Reading> = [
@@ -29,6 +30,38 @@ test "the widest levels and hours are still exact" {
   ]
 
   expect OldModule.closing_hour(forecast, Metres.units(Int.max_value() - 1)) == 65_534
+}
+
+// A model that watches the gauge hour by hour, and never divides. If it finds the river above the
+// road, then the road went under during the hour before.
+fn watched_closing_hour(forecast: [Reading], floods_at_m: Metres) -> Hour? {
+  if forecast[0].level_m >= floods_at_m { return 0 }
+  for at in 1..forecast.size {
+    (from, to) = (forecast[at - 1], forecast[at])
+    for hour in from.hour + 1..=to.hour {
+      river = from.level_m * (to.hour - hour) + to.level_m * (hour - from.hour)
+      road = floods_at_m * (to.hour - from.hour)
+      if river == road { return hour }
+      if river > road { return hour - 1 }
+    }
+  }
+
+  none
+}
+
+test "closing hours agree with watching the gauge, at every level of a long forecast" (seed: u64) {
+  forecast = samples.random_forecast(seed)
+  for level in samples.levels_around(forecast) {
+    expect OldModule.closing_hour(forecast, level) == watched_closing_hour(forecast, level)
+  }
+}
+
+test "a river that levels off at a road's height closes it at the start of that stretch" {
+  levels: List<Metres> = [19.00, 19.00, 19.50, 19.50, 19.50, 19.10, 19.60]
+  forecast = List.filled_by(levels.size, hour => Reading { hour, level_m: levels[hour] })
+  expect OldModule.closing_hour(forecast, 19.01) == 1
+  expect OldModule.closing_hour(forecast, 19.50) == 2
+  expect OldModule.closing_hour(forecast, 19.51) == 5
 }
 
 // The school is nearer, by way of the bazar. The college is three hours along the dyke.

@@ -2,7 +2,7 @@
 import random
 import ./districts { District, Place, PlaceId, Road, RoadId }
 import ./plans { Group, Leg }
-import ./scenario { Hour, People, WalkingHours }
+import ./scenario { Hour, Metres, People, Reading, WalkingHours }
 
 pub fn place_id(district: District, name: Str) -> PlaceId {
   at = district.places.find_where(place => place.name == name) else panic("no such place")
@@ -79,4 +79,24 @@ pub fn random_district(seed: u64, last_hour: Hour) -> District {
   }
 
   district
+}
+
+// Up to 40 readings, mostly an hour apart, of a river that rises, falls and stays level.
+pub fn random_forecast(seed: u64) -> List<Reading> {
+  var rng = random.new(seed), forecast = List<Reading>()
+  var hour = 0, level_cm = if rng.chance(0.5) { 1900 } else { -5 }
+  for _ in 0..=rng.below(40) {
+    forecast.push(Reading { hour, level_m: Metres.units(level_cm) })
+    hour += if rng.chance(0.6) { 1 } else { rng.between(2, 12) }
+    if rng.chance(0.7) { level_cm += rng.between(-6, 9) }
+  }
+
+  forecast
+}
+
+// Each centimetre from just below the forecast's lowest reading to just above its highest.
+pub fn levels_around(forecast: [Reading]) -> List<Metres> {
+  levels = forecast.map(reading => reading.level_m.units).sorted()
+  (lowest, highest) = (levels[0] - 1, levels[levels.size - 1] + 1)
+  List.filled_by(highest - lowest + 1, above => Metres.units(lowest + above))
 }

@@ -6,12 +6,39 @@ import random
 import re
 import subprocess
 from collections import Counter
+from fractions import Fraction
 
 
-def generate(rng, side, last_hour):
-    """A square grid of places, beside a river that rises steadily from 19 m to 22 m."""
-    scenario = {"villages": [], "shelters": [], "junctions": [], "roads": []}
-    scenario["forecast"] = [{"hour": 0, "level_m": 19}, {"hour": last_hour, "level_m": 22}]
+def steady_river(_rng, last_hour):
+    return [{"hour": 0, "level_m": 19}, {"hour": last_hour, "level_m": 22}]
+
+
+def uneven_river(rng, last_hour):
+    """Readings that are mostly an hour apart, with level stretches and falls."""
+    hours = [0] + [hour for hour in range(1, last_hour) if rng.random() < 0.7] + [last_hour]
+    forecast, level_cm = [], 1900
+    for hour in hours:
+        forecast.append({"hour": hour, "level_m": level_cm / 100})
+        level_cm += rng.choice([0, -rng.randint(1, 60), rng.randint(1, 90), rng.randint(1, 90)])
+    return forecast
+
+
+def flood_time(forecast, road):
+    """The exact time at which the river first reaches the road, or None."""
+    depths = [(reading["hour"], round(100 * (reading["level_m"] - road["floods_at_m"]))) for reading in forecast]
+    if depths[0][1] >= 0:
+        return 0
+    crossings = [
+        Fraction(start * after - end * before, after - before)
+        for (start, before), (end, after) in zip(depths, depths[1:])
+        if before < 0 <= after
+    ]
+    return min(crossings, default=None)
+
+
+def generate(rng, side, forecast):
+    """A square grid of places beside the river."""
+    scenario = {"forecast": forecast, "villages": [], "shelters": [], "junctions": [], "roads": []}
     largest_village = rng.choice([100, 3000]) if side < 10 else 3000
     for x in range(side):
         for y in range(side):
@@ -67,8 +94,8 @@ def walk(scenario, departures):
             assert traffic[name, hour] <= road["people_per_hour"], f"{name} is overloaded"
 
             place, hour = to, hour + road["hours"]
-            headroom_cm = round(road["floods_at_m"] * 100) - 1900
-            assert hour <= last_hour and 300 * hour <= headroom_cm * last_hour, f"{name} is flooded"
+            flooded_at = flood_time(scenario["forecast"], road)
+            assert hour <= last_hour and (flooded_at is None or hour <= flooded_at), f"{name} is flooded"
 
         if directions.endswith(", stranded"):
             stranded[village, place] += people
@@ -102,17 +129,26 @@ def audit_plan(scenario, text):
     return [occupants.total(), counted.total() - occupants.total()]
 
 
-def audit(seed, side, last_hour):
+def audit_closings(scenario, report):
+    times = [(flood_time(scenario["forecast"], road), road["name"]) for road in scenario["roads"]]
+    closings = [[int(time), name] for time, name in times if time is not None]
+    assert table(report, "Roads that close") == sorted(closings, key=lambda row: row[0]), "the closings are wrong"
+
+
+def audit(seed, side, last_hour, river):
     """Returns whether the old plan shelters anyone and is valid as written."""
-    print(f"seed {seed}, {side * side} places, {last_hour} hours")
-    scenario = generate(random.Random(seed), side, last_hour)
+    print(f"seed {seed}, {side * side} places, {last_hour} hours, {river.__name__}")
+    rng = random.Random(seed)
+    scenario = generate(rng, side, river(rng, last_hour))
     report = subprocess.check_output([os.environ["PROGRAM"]], input=json.dumps(scenario), text=True)
+    audit_closings(scenario, report)
     old, new = (audit_plan(scenario, text) for text in report.split("NEW PLAN"))
     assert [row[1:3] for row in table(report, "Plans for")] == [old, new], "the totals are wrong"
     assert new[0] >= old[0], "the new plan shelters fewer people"
     return old[0] > 0 and "It is valid as written." in report
 
 
-verdicts = {audit(seed, side=2 + seed % 4, last_hour=1 + seed % 23) for seed in range(100)}
-assert verdicts == {True, False}, "the districts should have both valid and invalid old plans"
-audit(seed=0, side=30, last_hour=72)
+for river in [steady_river, uneven_river]:
+    verdicts = {audit(seed, side=2 + seed % 4, last_hour=1 + seed % 23, river=river) for seed in range(100)}
+    assert verdicts == {True, False}, "the districts should have both valid and invalid old plans"
+audit(seed=0, side=30, last_hour=72, river=steady_river)
