@@ -3,6 +3,8 @@
 ## Open questions
 - **Where is the planners' own Python module?** It didn't come with the spec, so legacy/flood_routes.py
   is a stand-in, written from the spec's one sentence about it.
+- **Does their module also draw a straight line between readings?** Closing hours are checked against that
+  line. A module that waits for the next reading before it closes a road would be refused.
 - **Are whole hours fine enough?** The spec speaks of hours, so even a ten-minute lane takes one. A route
   of many short roads then looks slower than it is, and the plan may ask for more boats than are needed.
 - **Who goes first when not everyone can be sheltered?** The spec doesn't say. The new plan shelters as
@@ -18,6 +20,8 @@
 
 ## Other rules
 - The river moves in a straight line between readings, and a closing time is rounded down to the hour.
+- If the Python module leaves a road open under water, it has failed, and there's no report. If it closes one
+  early, that hour is kept.
 - People may step off a road at the very hour that it closes. A closed road stays closed if the river falls.
 - Nobody walks after the forecast's last reading, even on a road that would stay dry.
 - Only roads flood. People may wait at any place, and may pass a shelter or wait outside it without taking up its room.

@@ -25,8 +25,7 @@ pub fn District.new(given: Scenario, closing_hours: [Hour?]) -> District {
     + given.shelters.map(shelter => Place { name: shelter.name, capacity: shelter.capacity })
     + given.junctions.map(name => Place { name })
 
-  last_reading = given.forecast.last() else panic("a forecast has a reading")
-  var district = District { places, roads: [], last_hour: last_reading.hour }
+  var district = District { places, roads: [], last_hour: given.last_hour() }
   var ids = Map<Text, PlaceId>()
   for id: PlaceId, place in district.places { ids[place.name] = id }
   for at, road in given.roads {

@@ -55,6 +55,8 @@ fn ask_old_module(given: Scenario) -> (District, List<Group>) {
   } catch e {
     message = match e {
       glue.LibraryError(raised) => "the Python module failed: {raised}"
+      old_module.LateClosing(late) =>
+        "the Python module leaves {late.road} open after the river reaches it"
       old_module.BadRoute(route) =>
         "the Python module's route from {route.village} doesn't lead to a shelter"
     }

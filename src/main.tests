@@ -79,3 +79,18 @@ test "a route from Python that goes nowhere is blamed on the module" {
     message: "the Python module's route from Char doesn't lead to a shelter",
   }
 }
+
+test "a road that Python leaves open under water is blamed on the module" {
+  closings: List<scenario.Hour?> = [3, 65_535, none]
+  old_module.OldModule.closing_hour.answer_next(each(closings))
+  expect ask_old_module(scenario.parse(lane)) fails Failure {
+    cause: :old_module_failed,
+    message: "the Python module leaves Lane open after the river reaches it",
+  }
+}
+
+test "a road that Python closes early is closed early" {
+  old_module.OldModule.closing_hour.answer_next(1)
+  (district, _) = ask_old_module(scenario.parse(lane))
+  expect district.roads[0].closes_at == 1
+}

@@ -2,9 +2,12 @@
 import glue
 import ./districts { District, PlaceId, RoadId }
 import ./plans { Group, Leg }
+import ./river
 import ./scenario { Hour, Metres, Reading, Scenario, WalkingHours }
+import ./scenario_rules
 
 pub data NamedRoad { name: Text, ends: (Text, Text), hours: WalkingHours, open_until: Hour }
+pub data LateClosing { road: Text }
 pub data BadRoute { village: Text }
 
 pub port OldModule {
@@ -16,9 +19,22 @@ pub port OldModule {
     -> Map<Text, List<Text>> fails glue.LibraryError
 }
 
-// Returns the hour at which each road closes, in the scenario's order.
+// Returns the hour at which each road closes, in the scenario's order. The module may close a road
+// early, but it can't leave one open under water.
 pub fn closing_hours(given: Scenario) -> List<Hour?> {
-  given.roads.map(road => OldModule.closing_hour(given.forecast, road.floods_at_m))
+  claim if succeeds { scenario_rules.closes_in_time(given, result) }
+
+  var closings = List<Hour?>()
+  for road in given.roads {
+    closing = OldModule.closing_hour(given.forecast, road.floods_at_m)
+    if not river.stays_below(given.forecast, road.floods_at_m, closing else given.last_hour()) {
+      fail LateClosing { road: road.name }
+    }
+
+    closings.push(closing)
+  }
+
+  closings
 }
 
 // Returns the old plan, in which each village leaves at hour 0 and never waits. It may break the

@@ -56,6 +56,16 @@ test "closing hours agree with watching the gauge, at every level of a long fore
   }
 }
 
+test "the check allows the hour that Python gives, and no later one" (seed: u64) {
+  forecast = samples.random_forecast(seed)
+  last_hour = forecast[forecast.size - 1].hour
+  for level in samples.levels_around(forecast) {
+    closing = OldModule.closing_hour(forecast, level) else last_hour
+    expect river.stays_below(forecast, level, closing)
+    expect closing == last_hour or not river.stays_below(forecast, level, closing + 1)
+  }
+}
+
 test "a river that levels off at a road's height closes it at the start of that stretch" {
   levels: List<Metres> = [19.00, 19.00, 19.50, 19.50, 19.50, 19.10, 19.60]
   forecast = List.filled_by(levels.size, hour => Reading { hour, level_m: levels[hour] })

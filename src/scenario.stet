@@ -34,6 +34,10 @@ pub data Scenario {
 
 pub Scenario is Json
 
+pub fn Scenario.last_hour(self) -> Hour {
+  @forecast.last()?.hour else panic("a forecast has a reading")
+}
+
 pub type Mistake =
   | no_reading_at_start
   | reading_out_of_order(hour: Hour)
