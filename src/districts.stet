@@ -1,5 +1,6 @@
 // A scenario's places and roads, linked by number, with the hour at which each road closes.
 import ./scenario { Hour, People, Scenario, WalkingHours }
+import ./scenario_rules
 
 pub type PlaceId = index of District.places
 pub type RoadId = index of District.roads
@@ -20,6 +21,8 @@ pub data District { places: List<Place>, roads: List<Road>, last_hour: Hour }
 // The scenario has to come from `scenario.parse`, which checks its names and its forecast.
 pub fn District.new(given: Scenario, closing_hours: [Hour?]) -> District {
   require closing_hours.size == given.roads.size
+  claim scenario_rules.is_district_of(result, given)
+  claim scenario_rules.has_closing_hours(result, closing_hours)
 
   places = given.villages.map(village => Place { name: village.name, residents: village.people })
     + given.shelters.map(shelter => Place { name: shelter.name, capacity: shelter.capacity })
@@ -27,8 +30,16 @@ pub fn District.new(given: Scenario, closing_hours: [Hour?]) -> District {
 
   var district = District { places, roads: [], last_hour: given.last_hour() }
   var ids = Map<Text, PlaceId>()
-  for id: PlaceId, place in district.places { ids[place.name] = id }
+  for id: PlaceId, place in district.places {
+    invariant every name, known in ids { district.places.get(Int(known))?.name == name }
+
+    ids[place.name] = id
+  }
+
   for at, road in given.roads {
+    invariant district.roads.size == at
+    invariant every done in 0..at { scenario_rules.is_road(district, done, given.roads[done]) }
+
     from = ids.get(road.from) else panic("a road starts at a listed place")
     to = ids.get(road.to) else panic("a road ends at a listed place")
     district.roads.push(Road {

@@ -14,6 +14,7 @@ import ./plans { Group }
 import ./replay
 import ./report
 import ./scenario { Scenario }
+import ./scenario_rules
 import ./validation
 
 // Plans village departures over roads that flood at different hours.
@@ -66,6 +67,17 @@ fn ask_old_module(given: Scenario) -> (District, List<Group>) {
 }
 
 fn run(options: Options) {
+  // The report is about the scenario that was read, with Python's closing hours for it.
+  claim before report.comparison(reported, _, _, _) {
+    last scenario.parse returned given
+      and scenario_rules.is_district_of(reported, given)
+      and any old_module.closing_hours(asked) returned closings {
+        asked == given
+          and scenario_rules.has_closing_hours(reported, closings)
+          and scenario_rules.closes_in_time(given, closings)
+      }
+  }
+
   (district, old_plan) = ask_old_module(read_scenario(options.file))
   new_outcome = planner.best_outcome(district) catch _ {
     fail Failure {

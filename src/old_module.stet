@@ -23,6 +23,13 @@ pub port OldModule {
 // early, but it can't leave one open under water.
 pub fn closing_hours(given: Scenario) -> List<Hour?> {
   claim if succeeds { scenario_rules.closes_in_time(given, result) }
+  claim if succeeds {
+    every at, road in given.roads {
+      any OldModule.closing_hour(forecast, level) returned hour {
+        forecast == given.forecast and level == road.floods_at_m and hour == result[at]
+      }
+    }
+  }
 
   var closings = List<Hour?>()
   for road in given.roads {

@@ -1,5 +1,6 @@
 // What a scenario means. Only claims use these definitions, and they share no code with the
 // program.
+import ./districts { District }
 import ./scenario { Hour, Metres, Reading, Scenario }
 
 // A time that needn't be a whole hour. It is `ticks / ticks_per_hour` hours into the forecast.
@@ -36,4 +37,52 @@ pub spec fn closes_in_time(given: Scenario, closings: [Hour?]) -> Bool {
   closings.size == given.roads.size and every at, road in given.roads {
     river_stays_below(given.forecast, road.floods_at_m, closings[at] else last_hour(given))
   }
+}
+
+// The district has the villages, then the shelters, then the junctions, and nothing else.
+pub spec fn has_places_of(district: District, given: Scenario) -> Bool {
+  first_shelter = given.villages.size
+  first_junction = first_shelter + given.shelters.size
+  district.places.size == first_junction + given.junctions.size
+    and every at, village in given.villages {
+      is_place(district, at, village.name, village.people, 0)
+    }
+    and every at, shelter in given.shelters {
+      is_place(district, first_shelter + at, shelter.name, 0, shelter.capacity)
+    }
+    and every at, name in given.junctions { is_place(district, first_junction + at, name, 0, 0) }
+}
+
+pub spec fn is_place(
+  district: District,
+  at: Int,
+  name: Str,
+  residents: Int,
+  capacity: Int,
+) -> Bool {
+  place = district.places.get(at) else return false
+  place.name == name and place.residents == residents and place.capacity == capacity
+}
+
+pub spec fn is_road(district: District, at: Int, given: scenario.Road) -> Bool {
+  road = district.roads.get(at) else return false
+  from = district.places.get(Int(road.ends.0)) else return false
+  to = district.places.get(Int(road.ends.1)) else return false
+  road.name == given.name
+    and from.name == given.from
+    and to.name == given.to
+    and road.hours == given.hours
+    and road.people_per_hour == given.people_per_hour
+}
+
+pub spec fn is_district_of(district: District, given: Scenario) -> Bool {
+  has_places_of(district, given)
+    and district.roads.size == given.roads.size
+    and every at, road in given.roads { is_road(district, at, road) }
+    and district.last_hour == last_hour(given)
+}
+
+pub spec fn has_closing_hours(district: District, closings: [Hour?]) -> Bool {
+  district.roads.size == closings.size
+    and every at, road in district.roads { road.closes_at == closings[at] }
 }
