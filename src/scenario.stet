@@ -1,5 +1,6 @@
 // The file that planners write: a river forecast, and the places and roads of a district.
 import json { Json }
+import ./scenario_rules
 
 // The flow solver counts people in 32 bits.
 pub type People = Int where 0 <= it <= 4_294_967_295
@@ -60,17 +61,27 @@ pub fn Mistake.message(self) -> Text {
 }
 
 pub fn parse(source: [u8]) -> Scenario {
+  claim if succeeds { scenario_rules.is_well_formed(result) }
+  claim if succeeds { result == json.decode_strict<Scenario>(source) }
+
   parsed = json.decode_strict<Scenario>(source)
+  check_scenario(parsed)
+  parsed
+}
+
+fn check_scenario(parsed: Scenario) {
+  claim succeeds == scenario_rules.is_well_formed(parsed)
+
   check_forecast(parsed.forecast)
   check_names(parsed)
   if People.of(parsed.villages.sum(village => i128(village.people))) is none {
     fail Mistake.too_many_people
   }
-
-  parsed
 }
 
 fn check_forecast(forecast: [Reading]) {
+  claim succeeds == scenario_rules.runs_forward(forecast)
+
   if forecast.first()?.hour != 0 { fail Mistake.no_reading_at_start }
   for at in 1..forecast.size {
     hour = forecast[at].hour
@@ -79,14 +90,30 @@ fn check_forecast(forecast: [Reading]) {
 }
 
 fn check_names(parsed: Scenario) {
+  claim succeeds == scenario_rules.has_clear_names(parsed)
+
   villages = parsed.villages.map(village => village.name)
   shelters = parsed.shelters.map(shelter => shelter.name)
+  names = villages + shelters + parsed.junctions
   var places = Set<Text>(), roads = Set<Text>()
-  for name in villages + shelters + parsed.junctions {
+  for at, name in names {
+    invariant every seen: Name { places.has(seen) == names[..at].has(seen) }
+    invariant every done in 0..at {
+      every earlier in 0..done { names[earlier] != names[done] }
+    }
+
     if not places.add(name) { fail Mistake.repeated_place(name) }
   }
 
-  for road in parsed.roads {
+  for at, road in parsed.roads {
+    invariant every seen: Name {
+      roads.has(seen) == any done in 0..at { parsed.roads[done].name == seen }
+    }
+
+    invariant every done in 0..at {
+      every earlier in 0..done { parsed.roads[earlier].name != parsed.roads[done].name }
+    }
+
     if not roads.add(road.name) { fail Mistake.repeated_road(road.name) }
     if not places.has(road.from) { fail Mistake.unknown_place(road.name, road.from) }
     if not places.has(road.to) { fail Mistake.unknown_place(road.name, road.to) }

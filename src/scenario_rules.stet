@@ -3,6 +3,38 @@
 import ./districts { District }
 import ./scenario { Hour, Metres, Reading, Scenario }
 
+pub spec fn runs_forward(forecast: [Reading]) -> Bool {
+  forecast.size > 0
+    and forecast[0].hour == 0
+    and every at in 1..forecast.size { forecast[at - 1].hour < forecast[at].hour }
+}
+
+pub spec fn place_names(given: Scenario) -> [Text] {
+  given.villages.map(village => village.name)
+    + given.shelters.map(shelter => shelter.name)
+    + given.junctions
+}
+
+// No two places or roads share a name, and each road joins two different listed places.
+pub spec fn has_clear_names(given: Scenario) -> Bool {
+  places = place_names(given)
+  every at, name in places {
+    every earlier in 0..at { places[earlier] != name }
+  }
+    and every at, road in given.roads {
+      places.has(road.from)
+        and places.has(road.to)
+        and road.from != road.to
+        and every earlier in 0..at { given.roads[earlier].name != road.name }
+    }
+}
+
+pub spec fn is_well_formed(given: Scenario) -> Bool {
+  runs_forward(given.forecast)
+    and has_clear_names(given)
+    and given.villages.sum(village => village.people) < 1 << 32
+}
+
 // A time that needn't be a whole hour. It is `ticks / ticks_per_hour` hours into the forecast.
 pub spec data Instant { ticks: Int, ticks_per_hour: Int }
 
