@@ -6,6 +6,8 @@ import ./plans { Group, Leg, Obstacle, Outcome, Stranded }
 import ./rules { people_from }
 import ./scenario { People }
 
+part proofs/replay
+
 // Some or all of a planned group, on their way. `group` has the legs that they've walked so far.
 type Party {
   plan_index: Size,
@@ -21,6 +23,7 @@ fn is_ahead(a: Party, b: Party) -> Bool {
 
 type Replay {
   district: read District,
+  plan: [Group],
   parties: Heap<Party> = Heap(),
   traffic: Map<(Int, Int), People> = Map(),  // by road and hour
   occupants: Map<Int, People> = Map(),
@@ -66,6 +69,7 @@ pub fn run(district: District, plan: [Group]) -> Outcome {
   claim rules.is_valid(district, result.sheltered)
   claim rules.strands_safely(district, result)
   claim rules.counts_everyone_once(district, result)
+  claim if rules.is_valid(district, plan) { rules.happens_as_written(plan, result) }
 
   var replay = Replay(district, plan)
   while replay.parties.pop(is_ahead) is some(party) {
@@ -73,29 +77,37 @@ pub fn run(district: District, plan: [Group]) -> Outcome {
       replay.counted(village) == rules.residents(district, village)
     }
 
-    invariant every road: Int, hour: Int { replay.spare_traffic(road, hour) >= 0 }
+    invariant every road: Int, hour: Int { replay.spare_traffic(road, hour) == 0 }
+    invariant if rules.is_valid(district, plan) { replay.is_on_schedule([]) }
 
     match plan[party.plan_index].legs.get(party.group.legs.size) {
       some(leg) => replay.try_road(party, leg)
-      none => replay.admit(party.group)
+      none => replay.admit(party)
     }
+  }
+
+  prove if rules.is_valid(district, plan) { rules.happens_as_written(plan, replay.outcome) } by {
+    ends_as_written(replay)
   }
 
   replay.outcome
 }
 
 fn Replay.new(district: District, plan: [Group]) -> Replay {
-  claim identical(result.district, district)
+  claim identical(result.district, district) and identical(result.plan, plan)
+  claim if rules.is_valid(district, plan) { result.is_on_schedule([]) }
   claim every village: Int {
     result.counted(village) == rules.residents(district, village)
   }
 
   claim every road: Int, hour: Int { result.spare_traffic(road, hour) == 0 }
 
-  var replay = Replay { district }
+  var replay = Replay { district, plan }
   var at_home: List<People> = district.places.map(place => place.residents)
   for plan_index, group in plan {
     invariant every road: Int, hour: Int { replay.spare_traffic(road, hour) == 0 }
+    invariant replay.is_on_time()
+    invariant every each: Group { replay.due(each) == copies_sent(plan[..plan_index], each) }
 
     at_home[Int(group.village)] -= group.people
     replay.enqueue(Party { plan_index, group: Group { ..group, legs: [] } })
@@ -108,6 +120,8 @@ fn Replay.new(district: District, plan: [Group]) -> Replay {
     }
 
     invariant every road: Int, hour: Int { replay.spare_traffic(road, hour) == 0 }
+    invariant replay.is_on_time()
+    invariant every each: Group { replay.due(each) == copies_sent(plan, each) }
 
     replay.strand(Group { village: PlaceId.at(district.places, at), people, legs: [] }, :not_sent)
   }
@@ -118,15 +132,23 @@ fn Replay.new(district: District, plan: [Group]) -> Replay {
 // Sends as many of the party along the road as it has room for. The rest try again in an hour.
 fn Replay.try_road(edit self, party: Party, planned: Leg) {
   proved require is_safe(@district, party)
+  proved require @plan.get(party.plan_index)?.legs.get(party.group.legs.size) == planned
+  proved require every id: Int, at: Int {
+    @spare_traffic(id, at) == traffic_of(party.group, id, at)
+  }
+
   require @district.roads[planned.road].other_end(party.group.destination()) == planned.to
   claim every id: Int {
     @counted(id) == (old self).counted(id) + people_from(party.group, id)
   }
 
   claim every id: Int, at: Int {
-    @spare_traffic(id, at) >= (old self).spare_traffic(id, at) - traffic_of(party.group, id, at)
+    @spare_traffic(id, at) == (old self).spare_traffic(id, at) - traffic_of(party.group, id, at)
   }
 
+  claim if (old self).is_on_schedule([party]) { @is_on_schedule([]) }
+
+  proof road_has_room(self, party, planned)
   road = @district.roads[planned.road]
   hour = max(party.next_try, planned.hour)
   arrival = hour + road.hours
@@ -144,17 +166,22 @@ fn Replay.try_road(edit self, party: Party, planned: Leg) {
   @enqueue(Party { ..party, group: waiting, next_try: hour + 1 })
 }
 
-// Lets in as many of the group as its shelter has room for.
-fn Replay.admit(edit self, group: Group) {
-  proved require rules.has_safe_route(@district, group)
+// Lets in as many of the party as its shelter has room for.
+fn Replay.admit(edit self, party: Party) {
+  proved require is_safe(@district, party)
+  proved require @plan.get(party.plan_index)?.legs.get(party.group.legs.size) is none
   claim every id: Int {
-    @counted(id) == (old self).counted(id) + people_from(group, id)
+    @counted(id) == (old self).counted(id) + people_from(party.group, id)
   }
 
   claim every id: Int, at: Int {
-    @spare_traffic(id, at) >= (old self).spare_traffic(id, at) - traffic_of(group, id, at)
+    @spare_traffic(id, at) == (old self).spare_traffic(id, at) - traffic_of(party.group, id, at)
   }
 
+  claim if (old self).is_on_schedule([party]) { @is_on_schedule([]) }
+
+  proof shelter_has_room(self, party)
+  group = party.group
   shelter = Int(group.destination())
   occupants = @occupants.get(shelter) else 0
   people = min(group.people, @district.places[shelter].capacity - occupants)
@@ -174,6 +201,15 @@ fn Replay.enqueue(edit self, take party: Party) {
 
   claim every id: Int, at: Int {
     @spare_traffic(id, at) == (old self).spare_traffic(id, at) - traffic_of(party.group, id, at)
+  }
+
+  claim every group: Group {
+    @due(group) == (old self).due(group) + stands_for(@plan, party, group)
+  }
+
+  claim if (old self).is_on_time()
+      and (party.group.people == 0 or keeps_time(@district, @plan, party)) {
+    @is_on_time()
   }
 
   if party.group.people > 0 { @parties.push(party, is_ahead) }

@@ -129,3 +129,11 @@ pub spec fn no_plan_shelters_more(district: District, people: Int) -> Bool {
     if is_valid(district, plan) { headcount(plan) <= people }
   }
 }
+
+// Each group that the plan sends is sheltered whole, by its own route and at its own hours, and
+// nobody else is. Only those whom it leaves at home need a boat.
+pub spec fn happens_as_written(plan: [Group], outcome: Outcome) -> Bool {
+  is_permutation(outcome.sheltered, plan.filter(group => group.people > 0))
+    and headcount(outcome.sheltered) == headcount(plan)
+    and every each in outcome.stranded { each.obstacle is :not_sent and each.group.legs.size == 0 }
+}
