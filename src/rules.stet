@@ -1,6 +1,6 @@
 // What makes a plan valid. Only claims use these definitions, and they share no code with the
 // program. Places and roads are given by their positions in the district.
-import ./districts { District }
+import ./districts { District, RoadId }
 import ./plans { Group, Leg, Outcome, Stranded }
 
 pub spec fn position(group: Group, leg_count: Int) -> Int {
@@ -136,4 +136,116 @@ pub spec fn happens_as_written(plan: [Group], outcome: Outcome) -> Bool {
   is_permutation(outcome.sheltered, plan.filter(group => group.people > 0))
     and headcount(outcome.sheltered) == headcount(plan)
     and every each in outcome.stranded { each.obstacle is :not_sent and each.group.legs.size == 0 }
+}
+
+// The road of this leg is full in each hour before `until` in which the group could have taken it.
+pub spec fn has_to_queue(
+  district: District,
+  planned: Group,
+  group: Group,
+  at: Int,
+  until: Int,
+  is_full: fn(Int, Int) -> Bool,
+) -> Bool {
+  leg = planned.legs.get(at) else return true
+  every hour in max(leg.hour, ready_at(district, group, at))..until { is_full(Int(leg.road), hour) }
+}
+
+// The group has walked the start of the planned route, never early, and late only by queueing.
+pub spec fn keeps_to(
+  district: District,
+  planned: Group,
+  group: Group,
+  is_full: fn(Int, Int) -> Bool,
+) -> Bool {
+  group.village == planned.village
+    and group.legs.size <= planned.legs.size
+    and every at, leg in group.legs {
+      leg.road == planned.legs[at].road
+        and leg.to == planned.legs[at].to
+        and leg.hour >= planned.legs[at].hour
+        and has_to_queue(district, planned, group, at, leg.hour, is_full)
+    }
+}
+
+pub spec fn finishes(
+  district: District,
+  planned: Group,
+  group: Group,
+  is_full: fn(Int, Int) -> Bool,
+) -> Bool {
+  keeps_to(district, planned, group, is_full) and group.legs.size == planned.legs.size
+}
+
+// This road is the group's next, and it's full for as long as there's time to walk it.
+pub spec fn is_cut_off(
+  district: District,
+  planned: Group,
+  group: Group,
+  id: RoadId,
+  is_full: fn(Int, Int) -> Bool,
+) -> Bool {
+  road = district.roads.get(Int(id)) else return false
+  last_start = min(road.closes_at else district.last_hour, district.last_hour) - road.hours
+  keeps_to(district, planned, group, is_full)
+    and planned.legs.get(group.legs.size)?.road == id
+    and has_to_queue(district, planned, group, group.legs.size, last_start + 1, is_full)
+}
+
+pub spec fn has_good_reason(
+  district: District,
+  plan: [Group],
+  sheltered: [Group],
+  stranded: Stranded,
+  is_full: fn(Int, Int) -> Bool,
+) -> Bool {
+  group = stranded.group
+  place = position(group, group.legs.size)
+  match stranded.obstacle {
+    :not_sent => group.legs.size == 0
+    :road_closed(id) => any planned in plan { is_cut_off(district, planned, group, id, is_full) }
+    :shelter_full => sent_to(sheltered, place) == capacity(district, place)
+      and any planned in plan { finishes(district, planned, group, is_full) }
+  }
+}
+
+pub spec fn not_sent_from(stranded: [Stranded], village: Int) -> Int {
+  stranded.sum(each => if each.obstacle is :not_sent {
+    people_from(each.group, village)
+  } else {
+    0
+  })
+}
+
+pub spec fn is_road_full(district: District, outcome: Outcome, road: Int, hour: Int) -> Bool {
+  traffic(outcome.sheltered, road, hour) + stranded_traffic(outcome.stranded, road, hour)
+    == people_per_hour(district, road)
+}
+
+// All whom the plan sends set out along its routes. Only a full road holds them up, and only a
+// closed road or a full shelter stops them. This doesn't say who goes first in a queue.
+pub spec fn gets_as_far_as_it_can(district: District, plan: [Group], outcome: Outcome) -> Bool {
+  every group in outcome.sheltered {
+    any planned in plan {
+      finishes(
+        district,
+        planned,
+        group,
+        (road, hour) => is_road_full(district, outcome, road, hour),
+      )
+    }
+  }
+    and every each in outcome.stranded {
+      has_good_reason(
+        district,
+        plan,
+        outcome.sheltered,
+        each,
+        (road, hour) => is_road_full(district, outcome, road, hour),
+      )
+    }
+    and every village: Int {
+      not_sent_from(outcome.stranded, village)
+        == residents(district, village) - sent_from(plan, village)
+    }
 }

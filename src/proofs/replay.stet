@@ -89,6 +89,11 @@ proof fn within_plan(replay: Replay, party: Party, used: fn(Group) -> Int) {
   prove pending.sum(used) == parties.sum(each => used(planned_for(plan, each)))
 }
 
+proof fn splits_traffic(legs: [Leg], first: Int, rest: Int, road: Int, hour: Int) {
+  claim rules.group_traffic(legs, first, road, hour) + rules.group_traffic(legs, rest, road, hour)
+    == rules.group_traffic(legs, first + rest, road, hour)
+}
+
 proof fn prefix_traffic(walked: [Leg], legs: [Leg], people: People, road: Int, hour: Int) {
   require walked.is_prefix_of(legs)
   claim rules.group_traffic(walked, people, road, hour)
