@@ -8,11 +8,12 @@ import io
 import json
 import system
 import ./districts { District }
-import ./old_module
+import ./old_module { OldModule }
 import ./planner
 import ./plans { Group }
 import ./replay
 import ./report
+import ./rules
 import ./scenario { Scenario }
 import ./scenario_rules
 import ./validation
@@ -76,6 +77,17 @@ fn run(options: Options) {
           and scenario_rules.has_closing_hours(reported, closings)
           and scenario_rules.closes_in_time(given, closings)
       }
+  }
+
+  // What it says of the old plan is about Python's routes, and its new plan is the best one.
+  claim before report.comparison(reported, verdict, old_replay, new_replay) {
+    last OldModule.nearest_shelter_plan returned routes
+      and last old_module.plan returned plan
+      and rules.sends_all_at_once(reported, routes, plan)
+      and rules.gets_as_far_as_it_can(reported, plan, old_replay)
+      and (verdict is none) == rules.is_valid(reported, plan)
+      and (verdict is not none or rules.happens_as_written(plan, old_replay))
+      and rules.no_plan_shelters_more(reported, rules.headcount(new_replay.sheltered))
   }
 
   (district, old_plan) = ask_old_module(read_scenario(options.file))

@@ -3,6 +3,7 @@ import glue
 import ./districts { District, PlaceId, RoadId }
 import ./plans { Group, Leg }
 import ./river
+import ./rules
 import ./scenario { Hour, Metres, Reading, Scenario, WalkingHours }
 import ./scenario_rules
 
@@ -47,6 +48,11 @@ pub fn closing_hours(given: Scenario) -> List<Hour?> {
 // Returns the old plan, in which each village leaves at hour 0 and never waits. It may break the
 // rules, but its routes join up and end at shelters, so it can be replayed.
 pub fn plan(given: Scenario, district: District) -> List<Group> {
+  claim if succeeds {
+    last OldModule.nearest_shelter_plan returned answer
+      and rules.sends_all_at_once(district, answer, result)
+  }
+
   villages = given.villages.map(village => village.name)
   shelters: List<Text> = given.shelters.map(shelter => shelter.name)
   roads = district.roads.map(road => {
@@ -57,8 +63,19 @@ pub fn plan(given: Scenario, district: District) -> List<Group> {
   routes = OldModule.nearest_shelter_plan(villages, shelters, roads)
 
   var road_ids = Map<Text, RoadId>(), groups = List<Group>()
-  for id: RoadId, road in district.roads { road_ids[road.name] = id }
+  for id: RoadId, road in district.roads {
+    invariant every name, known in road_ids { district.roads.get(Int(known))?.name == name }
+
+    road_ids[road.name] = id
+  }
+
   for village: PlaceId, place in district.places {
+    invariant every sent in groups { rules.takes_its_route(district, routes, sent) }
+    invariant every id: Int {
+      rules.sent_from(groups, id)
+        == if id < Int(village) { rules.with_a_route(district, routes, id) } else { 0 }
+    }
+
     if place.residents == 0 { continue }
 
     route = routes.get(place.name) else continue
@@ -81,8 +98,19 @@ fn follow(
   village: PlaceId,
   route: [Text],
 ) -> List<Leg>? {
+  proved require every name, id in road_ids { district.roads.get(Int(id))?.name == name }
+  claim if result is some(found) {
+    rules.never_waits_on(district, Group { village, people: 0, legs: found }, route)
+  }
+
   var legs = List<Leg>(), place = village, hour = 0
-  for name in route {
+  for at, name in route {
+    spec so_far = Group { village, people: 0, legs }
+
+    invariant rules.never_waits_on(district, so_far, route[..at])
+    invariant Int(place) == rules.position(so_far, at)
+      and hour == rules.ready_at(district, so_far, at)
+
     road = try road_ids.get(name)
     place = try district.roads[road].other_end(place)
     legs.push(Leg { hour, road, to: place })

@@ -19,6 +19,9 @@ pub fn Group.place_after(self, leg_count: Size) -> PlaceId {
 
 pub fn Group.destination(self) -> PlaceId { @place_after(@legs.size) }
 
+// The names of the roads that each village takes, by the village's name.
+pub type Routes = Map<Text, List<Text>>
+
 pub type Obstacle = not_sent | road_closed(RoadId) | shelter_full
 
 // People who need a boat. The group's legs lead to the place where it has to fetch them.

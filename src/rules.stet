@@ -1,7 +1,7 @@
 // What makes a plan valid. Only claims use these definitions, and they share no code with the
 // program. Places and roads are given by their positions in the district.
 import ./districts { District, RoadId }
-import ./plans { Group, Leg, Outcome, Stranded }
+import ./plans { Group, Leg, Outcome, Routes, Stranded }
 
 pub spec fn position(group: Group, leg_count: Int) -> Int {
   Int(group.legs.get(leg_count - 1)?.to else group.village)
@@ -248,4 +248,30 @@ pub spec fn gets_as_far_as_it_can(district: District, plan: [Group], outcome: Ou
       not_sent_from(outcome.stranded, village)
         == residents(district, village) - sent_from(plan, village)
     }
+}
+
+// The group leaves at hour 0, and walks the roads that have these names without a stop.
+pub spec fn never_waits_on(district: District, group: Group, route: [Text]) -> Bool {
+  group.legs.size == route.size and every at, leg in group.legs {
+    is_walkable(district, group, at)
+      and leg.hour == ready_at(district, group, at)
+      and district.roads.get(Int(leg.road))?.name == route[at]
+  }
+}
+
+pub spec fn takes_its_route(district: District, routes: Routes, group: Group) -> Bool {
+  village = district.places.get(Int(group.village)) else return false
+  route = routes.get(village.name) else return false
+  never_waits_on(district, group, route)
+}
+
+pub spec fn with_a_route(district: District, routes: Routes, village: Int) -> Int {
+  place = district.places.get(village) else return 0
+  if routes.has(place.name) { place.residents } else { 0 }
+}
+
+pub spec fn sends_all_at_once(district: District, routes: Routes, plan: [Group]) -> Bool {
+  every group in plan { takes_its_route(district, routes, group) } and every village: Int {
+    sent_from(plan, village) == with_a_route(district, routes, village)
+  }
 }
