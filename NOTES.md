@@ -30,7 +30,8 @@
 - In the new plan, whoever needs a boat stays at home.
 - The old plan's nearest shelter is the fewest hours away, on roads that are dry for someone who leaves at
   hour 0. A tie goes to the name that sorts first, and a village with no such route stays at home.
+  Of equally short routes to that shelter, it takes the one whose road names sort first, in the order walked.
 - In a replay, roads and shelters take people in the order that they get there, and a tie goes to the village
   that's listed first. Nobody who is stopped tries another road or shelter.
-- Names are matched exactly as they're spelled.
+- Names are matched exactly as they're spelled, and sort by Unicode code point, so Z comes before a.
 - A scenario is refused if (places + roads) × (last hour + 2) is over 2^29, which is beyond the flow solver.

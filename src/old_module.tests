@@ -1,4 +1,5 @@
 // These tests call the real Python module.
+import random
 import ./samples
 
 // The river rises, falls, and then rises higher.
@@ -90,8 +91,8 @@ const two_shelters = `
   `
 
 // Each leg of each group, when the lane, the path and the dyke close at these hours.
-fn planned(closings: [Hour?]) -> List<Text> {
-  given = scenario.parse(two_shelters)
+fn planned(closings: [Hour?], source: Str = two_shelters) -> List<Text> {
+  given = scenario.parse(source)
   district = District(given, closings)
   plan(given, district).flat_map(group => group.legs.map(leg => {
     "{group.people} at {leg.hour} to {district.places[leg.to].name}"
@@ -102,6 +103,85 @@ test "a whole village goes at once to the nearest shelter that it can reach" {
   expect planned([none, 2, none]) == ["250 at 0 to Bazar", "250 at 1 to School"]
   expect planned([none, 1, 3]) == ["250 at 0 to College"]
   expect planned([none, 1, 2]).is_empty()
+}
+
+test "of two shelters that are equally near, the name that sorts first wins" {
+  tied = two_shelters.replace(`"hours": 3`, `"hours": 2`)
+  to_school: List<Text> = ["250 at 0 to Bazar", "250 at 1 to School"]
+  expect planned([none, none, none], tied) == ["250 at 0 to College"]
+  expect planned([none, none, none], tied.replace("College", "Union Hall")) == to_school
+  expect planned([none, none, none], tied.replace("College", "college")) == to_school
+  expect planned([none, none, 1], tied) == to_school
+}
+
+test "of two routes that are equally long, the one whose roads sort first wins" {
+  tied = two_shelters.replace(`"to": "College", "hours": 3`, `"to": "School", "hours": 2`)
+  expect planned([none, none, none], tied) == ["250 at 0 to School"]
+  expect planned([none, none, none], tied.replace("Dyke", "Main Road"))
+    == ["250 at 0 to Bazar", "250 at 1 to School"]
+}
+
+data Walk { hours: Int = 0, to: Text, roads: List<Text> = [] }
+
+// A model that tries every dry way on from this walk, and returns those that reach a shelter.
+fn walks_to_shelters(given: Scenario, so_far: Walk) -> List<Walk> {
+  if given.shelters.any(shelter => shelter.name == so_far.to) { return [so_far] }
+
+  var walks = List<Walk>()
+  for road in given.roads {
+    if so_far.roads.has(road.name) or (road.from != so_far.to and road.to != so_far.to) { continue }
+
+    hours = so_far.hours + road.hours
+    if hours <= (watched_closing_hour(given.forecast, road.floods_at_m) else given.last_hour()) {
+      to = if road.from == so_far.to { road.to } else { road.from }
+      walks += walks_to_shelters(given, Walk { hours, to, roads: so_far.roads + [road.name] })
+    }
+  }
+
+  walks
+}
+
+// The roads are short, so ties are common, and no list is in the order of its names.
+fn random_scenario(seed: u64) -> Scenario {
+  var rng = random.stream(seed, 1)
+  names = rng.sample<Text>(["Bazar", "Char", "Char 2", "Ghat", "Hat", "bil", "চর", "হাট"], 8)
+  road_names = rng.sample(List.filled_by(12, number => "Road {number}"), rng.between(6, 12))
+  forecast = samples.random_forecast(seed)
+  var given = Scenario { forecast, villages: [], shelters: [], roads: [] }
+  for name in names[..3] {
+    given.villages.push(scenario.Village { name, people: rng.below(9) })
+  }
+
+  for name in names[3..6] {
+    given.shelters.push(scenario.Shelter { name, capacity: rng.below(9) })
+  }
+
+  for name in names[6..] { given.junctions.push(name) }
+  for name in road_names {
+    ends = rng.sample(names, 2)
+    given.roads.push(scenario.Road {
+      name,
+      from: ends[0],
+      to: ends[1],
+      hours: rng.between(1, 2),
+      people_per_hour: rng.below(9),
+      floods_at_m: forecast[0].level_m + Metres.units(rng.below(15)),
+    })
+  }
+
+  given
+}
+
+test "each village takes the best of all its walks to a shelter" (seed: u64) {
+  given = random_scenario(seed)
+  district = District(given, closing_hours(given))
+  groups = plan(given, district)
+  for village in given.villages.filter(village => village.people > 0) {
+    walks = walks_to_shelters(given, Walk { to: village.name })
+    best = walks.min_by(walk => (walk.hours, walk.to, walk.roads))
+    sent = groups.first_where(group => district.places[group.village].name == village.name)
+    expect sent.map(group => group.legs.map(leg => district.roads[leg.road].name)) == best?.roads
+  }
 }
 
 test "a route that doesn't lead to a shelter is refused" {
