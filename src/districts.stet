@@ -6,7 +6,7 @@ pub type PlaceId = index of District.places
 pub type RoadId = index of District.roads
 
 // Only a village has residents, and only a shelter has a capacity. A junction has neither.
-pub data Place { name: Text, residents: People = 0, capacity: People = 0 }
+pub data Place { name: Text, is_village: Bool = false, residents: People = 0, capacity: People = 0 }
 
 pub data Road {
   name: Text,
@@ -24,7 +24,11 @@ pub fn District.new(given: Scenario, closing_hours: [Hour?]) -> District {
   claim scenario_rules.is_district_of(result, given)
   claim scenario_rules.has_closing_hours(result, closing_hours)
 
-  places = given.villages.map(village => Place { name: village.name, residents: village.people })
+  places = given.villages.map(village => Place {
+    name: village.name,
+    is_village: true,
+    residents: village.people,
+  })
     + given.shelters.map(shelter => Place { name: shelter.name, capacity: shelter.capacity })
     + given.junctions.map(name => Place { name })
 

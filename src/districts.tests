@@ -2,8 +2,10 @@ const lane: Str = embed "../examples/one-lane.json"
 
 test "a district keeps the scenario's numbers, and links its roads to its places" {
   district = District(scenario.parse(lane), [2])
-  expect district.places
-    == [Place { name: "Char", residents: 250 }, Place { name: "School", capacity: 400 }]
+  expect district.places == [
+    Place { name: "Char", is_village: true, residents: 250 },
+    Place { name: "School", capacity: 400 },
+  ]
 
   ends = (PlaceId.at(district.places, 0), PlaceId.at(district.places, 1))
   expect district.roads

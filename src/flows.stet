@@ -74,7 +74,7 @@ fn Network.add_places(edit self, hour: Size) {
     }
 
     if hour < district.last_hour {
-      cost = if place.residents > 0 { village_hour_cost } else { roadside_hour_cost }
+      cost = if place.is_village { village_hour_cost } else { roadside_hour_cost }
       @add_edge(@node(id, hour), @node(id, hour + 1), unlimited, cost)
     }
   }

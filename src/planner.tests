@@ -1,5 +1,6 @@
 import ./districts { Place }
 import ./samples { add_road, fork, random_district }
+import ./scenario
 import ./validation
 
 // A model that knows nothing of flows. Suppose that an hour is chosen for each place. To be
@@ -46,8 +47,8 @@ test "the new plan is valid as written, and its replay changes nothing" (seed: u
 
 test "a village walks to a farther shelter, to leave room for one that has no choice" {
   places: List<Place> = [
-    Place { name: "North", residents: 10 },
-    Place { name: "South", residents: 10 },
+    Place { name: "North", is_village: true, residents: 10 },
+    Place { name: "South", is_village: true, residents: 10 },
     Place { name: "School", capacity: 10 },
     Place { name: "College", capacity: 10 },
   ]
@@ -72,9 +73,35 @@ test "people wait at home, unless their own lane is about to close" {
   expect best_outcome(district).sheltered == [first, samples.to_school("North", 40, 0, 2)]
 }
 
+// Both ways out of Char close at hour 1, so most of its people have to wait on the way.
+const two_stops = `
+  {
+  "forecast": [{"hour": 0, "level_m": 0}, {"hour": 9, "level_m": 0}],
+  "villages": [{"name": "Char", "people": 8}, {"name": "Para", "people": 0}],
+  "shelters": [{"name": "School", "capacity": 9}],
+  "junctions": ["Bazar"],
+  "roads": [
+    {"name": "Lane", "from": "Char", "to": "Bazar", "hours": 1, "people_per_hour": 9, "floods_at_m": 1},
+    {"name": "Path", "from": "Char", "to": "Para", "hours": 1, "people_per_hour": 9, "floods_at_m": 1},
+    {"name": "Dyke", "from": "Bazar", "to": "School", "hours": 1, "people_per_hour": 1, "floods_at_m": 1},
+    {"name": "Bund", "from": "Para", "to": "School", "hours": 1, "people_per_hour": 1, "floods_at_m": 1}
+  ]
+  }
+  `
+
+test "a village where nobody lives is still a better place to wait than the roadside" {
+  district = District(scenario.parse(two_stops), [1, 1, none, none])
+  sheltered = best_outcome(district).sheltered
+  by_para = sheltered.filter(group => group.legs[0].to == samples.place_id(district, "Para"))
+  expect by_para.sum(group => group.people) == 5
+}
+
 test "the largest population fits" {
   most = 4_294_967_295
-  places: List<Place> = [Place { name: "A", residents: most }, Place { name: "B", capacity: most }]
+  places: List<Place> = [
+    Place { name: "A", is_village: true, residents: most },
+    Place { name: "B", capacity: most },
+  ]
   var district = District { places, roads: [], last_hour: 3 }
   add_road(edit district, "Lane", ("A", "B"), 1, most)
   expect best_outcome(district).sheltered_count() == most

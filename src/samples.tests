@@ -29,8 +29,8 @@ pub fn add_road(
 // Two villages' lanes meet at a bazar, and one dyke leads from there to the school.
 pub fn fork() -> District {
   places: List<Place> = [
-    Place { name: "North", residents: 100 },
-    Place { name: "South", residents: 80 },
+    Place { name: "North", is_village: true, residents: 100 },
+    Place { name: "South", is_village: true, residents: 80 },
     Place { name: "School", capacity: 150 },
     Place { name: "Bazar" },
   ]
@@ -63,8 +63,8 @@ pub fn to_school(village: Str, people: People, lane_hour: Size, dyke_hour: Size)
 pub fn random_district(seed: u64, last_hour: Hour) -> District {
   var rng = random.new(seed)
   places: List<Place> = [
-    Place { name: "North", residents: rng.below(20) },
-    Place { name: "South", residents: rng.below(20) },
+    Place { name: "North", is_village: true, residents: rng.below(20) },
+    Place { name: "South", is_village: true, residents: rng.below(20) },
     Place { name: "School", capacity: rng.below(20) },
     Place { name: "College", capacity: rng.below(20) },
     Place { name: "Bazar" },

@@ -76,6 +76,7 @@ pub spec fn has_places_of(district: District, given: Scenario) -> Bool {
   first_shelter = given.villages.size
   first_junction = first_shelter + given.shelters.size
   district.places.size == first_junction + given.junctions.size
+    and every at, place in district.places { place.is_village == (at < first_shelter) }
     and every at, village in given.villages {
       is_place(district, at, village.name, village.people, 0)
     }
