@@ -1,3 +1,5 @@
+import random
+import ./cost_model
 import ./districts { Place }
 import ./samples { add_road, fork, random_district }
 import ./scenario
@@ -33,6 +35,72 @@ fn tightest_limit(district: District, chosen: [Int] = []) -> Int {
 test "the new plan shelters as many as a slow model allows" (seed: u64) {
   district = random_district(seed, last_hour: Int(seed % 5))
   expect best_outcome(district).sheltered_count() == tightest_limit(district)
+}
+
+// Long roads and narrow ones make people choose between waiting at home, waiting on the way and
+// walking farther.
+fn crowded_district(seed: u64) -> District {
+  var rng = random.new(seed), district = District { places: [], roads: [], last_hour: 16 }
+  for name in ["North", "South", "East"] {
+    residents = if rng.chance(0.3) { 0 } else { rng.below(25) }
+    district.places.push(Place { name, is_village: true, residents })
+  }
+
+  for name in ["School", "College"] {
+    district.places.push(Place { name, capacity: rng.below(40) })
+  }
+
+  for name in ["Bazar", "Ghat"] { district.places.push(Place { name }) }
+  for number in 0..rng.between(6, 12) {
+    ends = rng.sample(district.places, 2)
+    is_last_stretch = ends.any(place => place.capacity > 0)
+    hours = if rng.chance(0.6) { 1 } else { rng.between(2, 6) }
+    people_per_hour = if is_last_stretch { 1 } else { rng.between(1, 9) }
+    closes_at = if is_last_stretch or rng.chance(0.3) {
+      rng.between(8, 20)
+    } else {
+      rng.between(1, 4)
+    }
+
+    add_road(
+      edit district,
+      "Road {number}",
+      (ends[0].name[..], ends[1].name[..]),
+      hours,
+      people_per_hour,
+      closes_at,
+    )
+  }
+
+  district
+}
+
+test "no plan that shelters as many costs less" (seed: u64) {
+  for district in [crowded_district(seed), random_district(seed, last_hour: Int(seed % 9))] {
+    expect cost_model.score(district, best_outcome(district).sheltered)
+      == cost_model.best_score(district)
+  }
+}
+
+// How many of 100 people take a wide road that's 10 hours longer, to avoid a queue for one that
+// carries one person an hour. If their own lane closes at hour 1, they have to queue at the
+// roadside.
+fn people_on_detour(lane_closes_at: scenario.Hour?) -> Int {
+  var district = District { ..fork(), roads: [], last_hour: 120 }
+  district.places[1].residents = 0
+  add_road(edit district, "Lane", ("North", "Bazar"), 1, 100, lane_closes_at)
+  add_road(edit district, "Bridge", ("Bazar", "School"), 1, 1)
+  add_road(edit district, "Detour", ("Bazar", "School"), 11, 100)
+  detour = samples.road_id(district, "Detour")
+  best_outcome(district).sheltered
+    .filter(group => group.legs[1].road == detour)
+    .sum(group => group.people)
+}
+
+test "10 hours of walking count as much as 20 at home, or 13 and a third at the roadside" {
+  // Twenty people wait 0 to 19 hours, and for the next one it's a tie.
+  expect people_on_detour(none) is 79 | 80
+  expect people_on_detour(1) == 86
 }
 
 test "the new plan is valid as written, and its replay changes nothing" (seed: u64) {

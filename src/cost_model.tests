@@ -1,0 +1,119 @@
+// A slow model of the new plan's choice among the plans that shelter the most. Its costs come from
+// NOTES.md, and it shares no code with the planner or the flow library.
+import ./districts { District, Place }
+import ./plans { Group }
+
+const walking_cost = 4
+
+fn waiting_cost(place: Place) -> Int {
+  if place.is_village { 2 } else { 3 }
+}
+
+pub data Score { sheltered: Int = 0, cost: Int = 0 }
+
+pub fn score(district: District, groups: [Group]) -> Score {
+  var total = Score {}
+  for group in groups {
+    total.sheltered += group.people
+    var place = group.village, hour = 0
+    for leg in group.legs {
+      walked = district.roads[leg.road].hours
+      waited = leg.hour - hour
+      total.cost += group.people
+        * (waited * waiting_cost(district.places[place]) + walked * walking_cost)
+      (place, hour) = (leg.to, leg.hour + walked)
+    }
+  }
+
+  total
+}
+
+// Steps come in pairs. The second undoes the first, and has room for as many as have taken that.
+data Step { from: Int, to: Int, room: Int, cost: Int }
+
+fn pair(from: Int, to: Int, room: Int, cost: Int) -> List<Step> {
+  [Step { from, to, room, cost }, Step { from: to, to: from, room: 0, cost: -cost }]
+}
+
+const start = 0
+const safe = 1
+
+// The hour after the last stands for being inside the place's shelter.
+fn spot(district: District, place: Int, hour: Int) -> Int {
+  2 + hour * district.places.size + place
+}
+
+fn all_steps(district: District) -> List<Step> {
+  everyone = district.places.sum(place => place.residents)
+  inside = district.last_hour + 1
+  var steps = List<Step>()
+  for at, place in district.places {
+    steps += pair(start, spot(district, at, 0), place.residents, 0)
+    steps += pair(spot(district, at, inside), safe, place.capacity, 0)
+  }
+
+  for hour in 0..=district.last_hour {
+    for at, place in district.places {
+      here = spot(district, at, hour)
+      if hour > 0 {
+        steps += pair(spot(district, at, hour - 1), here, everyone, waiting_cost(place))
+      }
+
+      steps += pair(here, spot(district, at, inside), everyone, 0)
+    }
+
+    for road in district.roads {
+      end = hour + road.hours
+      if end > district.last_hour or end > (road.closes_at else end) { continue }
+
+      (a, b) = (Int(road.ends.0), Int(road.ends.1))
+      cost = road.hours * walking_cost
+      steps += pair(spot(district, a, hour), spot(district, b, end), road.people_per_hour, cost)
+      steps += pair(spot(district, b, hour), spot(district, a, end), road.people_per_hour, cost)
+    }
+  }
+
+  steps
+}
+
+// Returns the positions of the steps that shelter one more person most cheaply, by Bellman-Ford.
+fn cheapest_way(steps: [Step], spot_count: Size) -> List<Int>? {
+  var costs = List<Int?>.filled(spot_count, none), reached_by = List.filled(spot_count, 0)
+  costs[start] = 0
+  var has_improved = true
+  while has_improved {
+    has_improved = false
+    for at, step in steps {
+      cost = (costs[step.from] else continue) + step.cost
+      if step.room > 0 and cost < (costs[step.to] else Int.max_value()) {
+        (costs[step.to], reached_by[step.to], has_improved) = (cost, at, true)
+      }
+    }
+  }
+
+  if costs[safe] is none { return none }
+
+  var way = List<Int>(), here = safe
+  while here != start {
+    way.push(reached_by[here])
+    here = steps[reached_by[here]].from
+  }
+
+  way
+}
+
+// Shelters one person at a time, who may displace earlier ones. Each direction of a road gets its
+// whole capacity, which can only lower the cost. So a valid plan that has this score is the best.
+pub fn best_score(district: District) -> Score {
+  var steps = all_steps(district), total = Score {}
+  while cheapest_way(steps, spot(district, 0, district.last_hour + 2)) is some(way) {
+    total.sheltered += 1
+    for at in way {
+      total.cost += steps[at].cost
+      steps[at].room -= 1
+      steps[at ^ 1].room += 1
+    }
+  }
+
+  total
+}
