@@ -176,6 +176,7 @@ test "each village takes the best of all its walks to a shelter" (seed: u64) {
   given = random_scenario(seed)
   district = District(given, closing_hours(given))
   groups = plan(given, district)
+  expect groups.map(group => group.village).is_sorted()  // A replay breaks ties in this order.
   for village in given.villages.filter(village => village.people > 0) {
     walks = walks_to_shelters(given, Walk { to: village.name })
     best = walks.min_by(walk => (walk.hours, walk.to, walk.roads))
