@@ -55,6 +55,18 @@ test "a mistake in the scenario exits with 1" with scenarios {
   })
 }
 
+test "a scenario just beyond the solver's limit exits with 1" with scenarios {
+  // 8,191 places and a road, times 65,537, is 8,192 more than 2^29.
+  var given = scenario.parse(lane.replace(`"hour": 6`, `"hour": 65535`))
+  for number in 0..8_189 { given.junctions.push("Bazar {number}") }
+  with_tool(() => {
+    expect run_command("", input: json.encode(given)) == CommandResult {
+      exit_code: 1,
+      stderr: "shelters: there are too many places, roads and hours to plan\n",
+    }
+  })
+}
+
 test "a missing file exits with 2" with scenarios {
   with_tool(() => {
     expect run_command("x")
@@ -93,4 +105,28 @@ test "a road that Python closes early is closed early" {
   old_module.OldModule.closing_hour.answer_next(1)
   (district, _) = ask_old_module(scenario.parse(lane))
   expect district.roads[0].closes_at == 1
+}
+
+type BrokenModule {}
+
+BrokenModule is OldModule {
+  forward nearest_shelter_plan
+
+  fn closing_hour(self, _forecast: [scenario.Reading], _level: scenario.Metres) -> scenario.Hour?
+      fails glue.LibraryError {
+    fail glue.LibraryError { message: "ZeroDivisionError" }
+  }
+}
+
+fn main_with_broken_module() -> u8 {
+  with OldModule = BrokenModule {} { main() }
+}
+
+test "an exception in Python exits with 4, and prints no report" with scenarios {
+  scenarios.run(main_with_broken_module, autostart: false, () => {
+    expect run_command("", input: lane) == CommandResult {
+      exit_code: 4,
+      stderr: "shelters: the Python module failed: ZeroDivisionError\n",
+    }
+  })
 }
