@@ -42,7 +42,6 @@ pub fn District.new(given: Scenario, closing_hours: [Hour?]) -> District {
 
   for at, road in given.roads {
     invariant district.roads.size == at
-    invariant every done in 0..at { scenario_rules.is_road(district, done, given.roads[done]) }
 
     from = ids.get(road.from) else panic("a road starts at a listed place")
     to = ids.get(road.to) else panic("a road ends at a listed place")

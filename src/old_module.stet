@@ -63,14 +63,9 @@ pub fn plan(given: Scenario, district: District) -> List<Group> {
   routes = OldModule.nearest_shelter_plan(villages, shelters, roads)
 
   var road_ids = Map<Text, RoadId>(), groups = List<Group>()
-  for id: RoadId, road in district.roads {
-    invariant every name, known in road_ids { district.roads.get(Int(known))?.name == name }
-
-    road_ids[road.name] = id
-  }
+  for id: RoadId, road in district.roads { road_ids[road.name] = id }
 
   for village: PlaceId, place in district.places {
-    invariant every sent in groups { rules.takes_its_route(district, routes, sent) }
     invariant every id: Int {
       rules.sent_from(groups, id)
         == if id < Int(village) { rules.with_a_route(district, routes, id) } else { 0 }
@@ -107,7 +102,6 @@ fn follow(
   for at, name in route {
     spec so_far = Group { village, people: 0, legs }
 
-    invariant rules.never_waits_on(district, so_far, route[..at])
     invariant Int(place) == rules.position(so_far, at)
       and hour == rules.ready_at(district, so_far, at)
 

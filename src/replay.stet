@@ -86,9 +86,6 @@ pub fn run(district: District, plan: [Group]) -> Outcome {
     }
 
     invariant every road: Int, hour: Int { replay.spare_traffic(road, hour) == 0 }
-    invariant every id: Int {
-      replay.not_sent(id) == rules.residents(district, id) - rules.sent_from(plan, id)
-    }
 
     invariant if rules.is_valid(district, plan) { replay.is_on_schedule([]) }
 
@@ -241,6 +238,16 @@ fn Replay.admit(edit self, party: Party) {
   shelter = Int(group.destination())
   occupants = @occupants.get(shelter) else 0
   people = min(group.people, @district.places[shelter].capacity - occupants)
+
+  // Those who get in and those who don't have used the same roads.
+  prove every id: Int, at: Int {
+    rules.group_traffic(group.legs, people, id, at)
+        + rules.group_traffic(group.legs, group.people - people, id, at)
+      == traffic_of(group, id, at)
+  } by {
+    splits_traffic(group.legs, people, group.people - people, id, at)
+  }
+
   if people > 0 {
     @occupants[shelter] = occupants + people
     @outcome.sheltered.push(Group { ..group, people })

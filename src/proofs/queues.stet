@@ -59,69 +59,6 @@ spec fn stays_full(district: District, was: Traffic, now: Traffic) -> Bool {
   }
 }
 
-proof fn still_keeps_to(
-  district: District,
-  planned: Group,
-  group: Group,
-  was_full: fn(Int, Int) -> Bool,
-  now_full: fn(Int, Int) -> Bool,
-) {
-  require every road: Int, hour: Int {
-    if was_full(road, hour) { now_full(road, hour) }
-  }
-
-  claim if rules.keeps_to(district, planned, group, was_full) {
-    rules.keeps_to(district, planned, group, now_full)
-  }
-}
-
-proof fn still_finishes(
-  district: District,
-  plan: [Group],
-  group: Group,
-  was_full: fn(Int, Int) -> Bool,
-  now_full: fn(Int, Int) -> Bool,
-) {
-  require every road: Int, hour: Int {
-    if was_full(road, hour) { now_full(road, hour) }
-  }
-
-  require any planned in plan { rules.finishes(district, planned, group, was_full) }
-  claim any planned in plan { rules.finishes(district, planned, group, now_full) }
-
-  prove every planned in plan {
-    if rules.finishes(district, planned, group, was_full) {
-      rules.finishes(district, planned, group, now_full)
-    }
-  } by {
-    still_keeps_to(district, planned, group, was_full, now_full)
-  }
-}
-
-proof fn still_has_reason(
-  district: District,
-  plan: [Group],
-  sheltered: [Group],
-  stranded: Stranded,
-  was_full: fn(Int, Int) -> Bool,
-  now_full: fn(Int, Int) -> Bool,
-) {
-  require every road: Int, hour: Int {
-    if was_full(road, hour) { now_full(road, hour) }
-  }
-
-  require rules.has_good_reason(district, plan, sheltered, stranded, was_full)
-  claim rules.has_good_reason(district, plan, sheltered, stranded, now_full)
-
-  prove every planned in plan {
-    if rules.keeps_to(district, planned, stranded.group, was_full) {
-      rules.keeps_to(district, planned, stranded.group, now_full)
-    }
-  } by {
-    still_keeps_to(district, planned, stranded.group, was_full, now_full)
-  }
-}
-
 proof fn survives_more_traffic(replay: Replay, now: Traffic) {
   spec district = replay.district
   spec plan = replay.plan
@@ -133,38 +70,14 @@ proof fn survives_more_traffic(replay: Replay, now: Traffic) {
     is_pressing_on(district, plan, now, party)
   } by {
     prove is_pressing_on(district, plan, replay.traffic, party)
-    still_keeps_to(
-      district,
-      planned_for(plan, party),
-      party.group,
-      (road, hour) => is_full(district, replay.traffic, road, hour),
-      (road, hour) => is_full(district, now, road, hour),
-    )
   }
 
-  claim every group in sheltered { has_finished(district, plan, now, group) } by {
-    prove has_finished(district, plan, replay.traffic, group)
-    still_finishes(
-      district,
-      plan,
-      group,
-      (road, hour) => is_full(district, replay.traffic, road, hour),
-      (road, hour) => is_full(district, now, road, hour),
-    )
-  }
+  claim every group in sheltered { has_finished(district, plan, now, group) }
 
   claim every each in replay.outcome.stranded {
     is_stuck(district, plan, now, sheltered, each)
   } by {
     prove is_stuck(district, plan, replay.traffic, sheltered, each)
-    still_has_reason(
-      district,
-      plan,
-      sheltered,
-      each,
-      (road, hour) => is_full(district, replay.traffic, road, hour),
-      (road, hour) => is_full(district, now, road, hour),
-    )
   }
 }
 
@@ -186,28 +99,6 @@ proof fn ends_as_far_as_it_can(replay: Replay) {
     if is_full(district, replay.traffic, road, hour) {
       rules.is_road_full(district, outcome, road, hour)
     }
-  } by {
-    prove replay.spare_traffic(road, hour) == 0
-  }
-
-  prove every group in outcome.sheltered {
-    any planned in plan {
-      rules.finishes(
-        district,
-        planned,
-        group,
-        (road, hour) => rules.is_road_full(district, outcome, road, hour),
-      )
-    }
-  } by {
-    prove has_finished(district, plan, replay.traffic, group)
-    still_finishes(
-      district,
-      plan,
-      group,
-      (road, hour) => is_full(district, replay.traffic, road, hour),
-      (road, hour) => rules.is_road_full(district, outcome, road, hour),
-    )
   }
 
   prove every each in outcome.stranded {
@@ -220,13 +111,5 @@ proof fn ends_as_far_as_it_can(replay: Replay) {
     )
   } by {
     prove is_stuck(district, plan, replay.traffic, outcome.sheltered, each)
-    still_has_reason(
-      district,
-      plan,
-      outcome.sheltered,
-      each,
-      (road, hour) => is_full(district, replay.traffic, road, hour),
-      (road, hour) => rules.is_road_full(district, outcome, road, hour),
-    )
   }
 }

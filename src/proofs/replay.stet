@@ -98,9 +98,6 @@ proof fn prefix_traffic(walked: [Leg], legs: [Leg], people: People, road: Int, h
   require walked.is_prefix_of(legs)
   claim rules.group_traffic(walked, people, road, hour)
     <= rules.group_traffic(legs, people, road, hour)
-
-  prove legs == walked + legs[walked.size..]
-  prove rules.group_traffic(legs[walked.size..], people, road, hour) >= 0
 }
 
 proof fn road_has_room(replay: Replay, party: Party, leg: Leg) {
@@ -119,23 +116,8 @@ proof fn road_has_room(replay: Replay, party: Party, leg: Leg) {
   if replay.is_on_schedule([party]) {
     planned = planned_for(replay.plan, party)
     parties = replay.parties.unordered()
-    prove rules.has_safe_route(replay.district, planned)
     within_plan(replay, party, group => traffic_of(group, road, leg.hour))
     prefix_traffic(party.group.legs + [leg], planned.legs, planned.people, road, leg.hour)
-    prove traffic_of(party.group, road, leg.hour) + party.group.people
-      <= traffic_of(planned, road, leg.hour)
-    prove every each in parties {
-      traffic_of(each.group, road, leg.hour)
-        <= traffic_of(planned_for(replay.plan, each), road, leg.hour)
-    } by {
-      prefix_traffic(
-        each.group.legs,
-        planned_for(replay.plan, each).legs,
-        each.group.people,
-        road,
-        leg.hour,
-      )
-    }
 
     sum_le(
       parties,
@@ -147,7 +129,6 @@ proof fn road_has_room(replay: Replay, party: Party, leg: Leg) {
       == replay.outcome.sheltered.sum(group => traffic_of(group, road, leg.hour))
     prove rules.traffic(replay.plan, road, leg.hour)
       == replay.plan.sum(group => traffic_of(group, road, leg.hour))
-    prove rules.traffic(replay.plan, road, leg.hour) <= rules.people_per_hour(replay.district, road)
   }
 }
 
@@ -163,14 +144,11 @@ proof fn shelter_has_room(replay: Replay, party: Party) {
   }
 
   if replay.is_on_schedule([party]) {
-    prove planned_for(replay.plan, party) == party.group
     within_plan(replay, party, group => if rules.position(group, group.legs.size) == shelter {
       group.people
     } else {
       0
     })
-
-    prove rules.sent_to(replay.plan, shelter) <= rules.capacity(replay.district, shelter)
   }
 }
 
@@ -179,12 +157,6 @@ proof fn ends_as_written(replay: Replay) {
   claim rules.happens_as_written(replay.plan, replay.outcome)
 
   sent = replay.plan.filter(group => group.people > 0)
-  prove every group: Group {
-    replay.outcome.sheltered.count_of(group) == sent.count_of(group)
-  } by {
-    counts_sent(replay.plan, group)
-    prove replay.due(group) == copies_sent(replay.plan, group)
-  }
 
   permutation_sum(replay.outcome.sheltered, sent, group => group.people)
 }
