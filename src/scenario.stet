@@ -63,6 +63,9 @@ pub fn Mistake.message(self) -> Text {
 pub fn parse(source: [u8]) -> Scenario {
   claim if succeeds { scenario_rules.is_well_formed(result) }
   claim if succeeds { result == json.decode_strict<Scenario>(source) }
+  claim if json.decode_strict<Scenario>(source) returns decoded {
+    succeeds == scenario_rules.is_well_formed(decoded)
+  }
 
   parsed = json.decode_strict<Scenario>(source)
   check_scenario(parsed)
