@@ -11,12 +11,15 @@
   many as it can, and so may leave a whole distant village to the boats.
 
 ## Rules that must always hold
-1. Nobody is on a road after it closes.
+1. Nobody is on a road after it closes, and no road stays open after the river reaches it.
 2. No shelter is overfilled.
 3. No road is given more people in an hour than it carries.
 4. Every person is counted exactly once, as sheltered or as needing a boat.
 5. Everyone who is counted as sheltered has a route that they can really walk, from home to the shelter.
 6. The new plan never shelters fewer people than a valid old one.
+7. The plans are made for the scenario's own people, capacities and roads, and Python's closing hours.
+8. A replay never makes a plan look worse than it is. A valid plan happens as written, and in any other, only a
+   full road delays people, and only a closed road or a full shelter stops them.
 
 ## Other rules
 - The river moves in a straight line between readings, and a closing time is rounded down to the hour.

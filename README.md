@@ -42,19 +42,34 @@ With a 72-hour forecast, 225 places take about 2 seconds, and 900 places with 80
 
 ## How sure it is
 
-**Proved,** of both replays, for whatever closing times and routes Python gives. src/rules.stet has the exact words.
-- Nobody is on a road after it closes, and no road is given more people in an hour than it carries.
-- No shelter is overfilled.
-- Every person is counted exactly once, as sheltered or as needing a boat.
-- The old plan is judged valid as written exactly when it keeps the rules.
+**Proved.** src/scenario_rules.stet and src/rules.stet have the exact words.
+- Once its JSON is decoded, a scenario passes the reader exactly when its forecast runs forward from hour 0, its
+  names are unique, each road joins two listed places, and it has under 2^32 people.
+- The district that's planned and reported has just the scenario's places, people, capacities and roads, and the
+  closing hour that Python gave for each road's level.
+- The old plan sends all of each village that Python gave a route, along that route, at hour 0 and without a stop.
+  It's judged valid as written exactly when it keeps the rules.
+- In both replays:
+  - Nobody is on a road after it closes, and no road is given more people in an hour than it carries.
+  - No shelter is overfilled.
+  - Every person is counted exactly once, as sheltered or as needing a boat.
+- A valid plan's replay shelters everyone whom it sends, by the planned routes and at the planned hours.
+- In any plan's replay, people keep to a route that's planned for their village, and fall behind only while their
+  next road is full. Those who are sent need a boat only if their shelter ends up full, or their next road has no
+  room in any hour that's left to walk it.
 
 **Checked on every run,** by checks that are proved to be enough. If one fails, no report is printed.
+- No closing hour is too late. The river, moving in a straight line between readings, is below each road at every
+  instant before it closes, or before the forecast ends if it never does.
 - Every route joins up, from the village onward.
 - No valid plan at all shelters more people than the new one. That includes a valid old plan, and the replay of
   an invalid one.
 
-**Only tested.**
-- Reading the scenario, and Python's closing times and choice of shelter.
-- That the new plan passes those checks, and prefers early arrivals and waiting at home.
-- That a replay follows its plan, and queues people in order.
-- That the printed report says what the replays found. test/audit.py checks the rules again from the text.
+**Only tested.** The first four are compared with slow models on generated cases.
+- That Python closes no road too early, on long forecasts that rise, fall and stay level.
+- That Python is asked about the right map, and chooses the nearest shelter, ties included.
+- That among the plans that shelter the most, the new one costs the least in waiting and walking (see NOTES.md).
+- Who goes first in a replay's queue for a road or a shelter.
+- Decoding the JSON, and that a run ends and passes the checks above.
+- That the printed report says what the replays found. The proofs stop where those are handed to the code that
+  writes it. test/audit.py checks the closing hours and the rules again from the text.
