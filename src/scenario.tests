@@ -29,6 +29,24 @@ test "names are unique, and a road joins two listed places" {
   expect parse(json.encode(doubled)) fails :repeated_road("Lane")
 }
 
+// Some Bangla keyboards type the ড় of পাড়া as one character, and others as ড and a dot.
+const para_as_one = "পা\u{9dc}া"
+const para_with_dot = "পা\u{9a1}\u{9bc}া"
+
+test "a shelter that's listed twice is refused, even if it's typed in two ways" {
+  (first, second) = each((para_as_one, para_with_dot), ("School", "School "))
+  twice = lane
+    .replace("School", first)
+    .replace("400", `400 }, { "capacity": 400, "name": ` + json.quote(second))
+  expect parse(twice) fails :repeated_place(_)
+}
+
+test "a road finds a village whose name was typed on another keyboard" {
+  mixed = lane.replace(`"from": "Char`, `"from": "` + para_as_one).replace("Char", para_with_dot)
+  parsed = parse(mixed)
+  expect parsed.roads[0].from == parsed.villages[0].name
+}
+
 test "a value out of range or a misspelled field is refused" {
   expect parse_with("250", "-1") fails json.Error { path: "villages[0].people", .. }
   expect parse_with(`"hours": 1`, `"hours": 0`) fails json.Error { path: "roads[0].hours", .. }
