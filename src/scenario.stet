@@ -1,5 +1,6 @@
 // The file that planners write: a river forecast, and the places and roads of a district.
 import json { Json }
+import unicode
 import ./scenario_rules
 
 // The flow solver counts people in 32 bits.
@@ -9,7 +10,12 @@ pub type People = Int where 0 <= it <= 4_294_967_295
 pub type Hour = Int where 0 <= it <= 65_535
 pub type WalkingHours = Hour where it >= 1
 pub type Metres = Decimal(2)
-pub type Name = Text where not it.is_blank(), "can't be blank"
+
+// A name has one spelling, so that `==` tells whether two are the same.
+pub type Name = Text where not it.is_blank() and it == standard_spelling(it)
+
+// Keyboards encode a letter such as ড় in different ways, and a space at either end can't be seen.
+fn standard_spelling(typed: Str) -> Text { unicode.nfc(unicode.trim(typed)) }
 
 pub data Reading { hour: Hour, level_m: Metres }
 pub data Village { name: Name, people: People }

@@ -47,6 +47,13 @@ test "a road finds a village whose name was typed on another keyboard" {
   expect parsed.roads[0].from == parsed.villages[0].name
 }
 
+test "any name that isn't blank is accepted, and reads alike however it's typed" (name: Text) {
+  if name.is_blank() { return }
+
+  retyped = each(unicode.nfc(name), unicode.nfd(name), " {name}\u{a0}")
+  expect parse_with(`"Lane"`, json.quote(retyped)) == parse_with(`"Lane"`, json.quote(name))
+}
+
 test "a value out of range or a misspelled field is refused" {
   expect parse_with("250", "-1") fails json.Error { path: "villages[0].people", .. }
   expect parse_with(`"hours": 1`, `"hours": 0`) fails json.Error { path: "roads[0].hours", .. }
