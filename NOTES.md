@@ -36,5 +36,6 @@
   Of equally short routes to that shelter, it takes the one whose road names sort first, in the order walked.
 - In a replay, roads and shelters take people in the order that they get there, and a tie goes to the village
   that's listed first. Nobody who is stopped tries another road or shelter.
-- Names are matched exactly as they're spelled, and sort by Unicode code point, so Z comes before a.
+- A name is read without the spaces at its ends, and in Unicode's form NFC, so it doesn't matter how a keyboard
+  encodes ড় or ো. Otherwise names have to match exactly. They sort by code point, so Z comes before a.
 - A scenario is refused if (places + roads) × (last hour + 2) is over 2^29, which is beyond the flow solver.

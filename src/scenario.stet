@@ -14,6 +14,16 @@ pub type Metres = Decimal(2)
 // A name has one spelling, so that `==` tells whether two are the same.
 pub type Name = Text where not it.is_blank() and it == standard_spelling(it)
 
+pub Name is Shown {
+  fn text(self) -> Text { self }
+}
+
+pub Name is FromText {
+  misfit = "must be text that isn't blank"
+
+  fn read(typed: Str) -> Name? { Name.of(standard_spelling(typed)) }
+}
+
 // Keyboards encode a letter such as ড় in different ways, and a space at either end can't be seen.
 fn standard_spelling(typed: Str) -> Text { unicode.nfc(unicode.trim(typed)) }
 
