@@ -1,4 +1,5 @@
 // These tests run the real main on a simulated machine.
+import sim
 import server/scenarios { CommandResult, run_command, start_command }
 
 const lane: Str = embed "../examples/one-lane.json"
@@ -127,6 +128,32 @@ test "an exception in Python exits with 4, and prints no report" with scenarios 
     expect run_command("", input: lane) == CommandResult {
       exit_code: 4,
       stderr: "shelters: the Python module failed: ZeroDivisionError\n",
+    }
+  })
+}
+
+// A call panics if Python exits or crashes, or if its answer has the wrong type, as 2.5 hours does.
+type CrashingModule {}
+
+CrashingModule is OldModule {
+  forward nearest_shelter_plan
+
+  fn closing_hour(self, _forecast: [scenario.Reading], _level: scenario.Metres) -> scenario.Hour?
+      fails glue.LibraryError {
+    panic("the library's process ended")
+  }
+}
+
+fn main_with_crashing_module() -> u8 {
+  with OldModule = CrashingModule {} { main() }
+}
+
+test "a crash in Python exits with 4, and prints no report" with scenarios {
+  sim.allow_panics(1)
+  scenarios.run(main_with_crashing_module, autostart: false, () => {
+    expect run_command("", input: lane) == CommandResult {
+      exit_code: 4,
+      stderr: "shelters: the Python module stopped, or gave an answer of the wrong type\n",
     }
   })
 }
