@@ -108,23 +108,50 @@ test "a road that Python closes early is closed early" {
   expect district.roads[0].closes_at == 1
 }
 
-type BrokenModule {}
+// A call panics if Python exits or crashes, or if its answer has the wrong type, as 2.5 hours does.
+type Fault = exception | crash
 
-BrokenModule is OldModule {
-  forward nearest_shelter_plan
+// Goes wrong in one of its operations, and otherwise closes every road at once.
+type BrokenModule { fault: Fault, is_in_routes: Bool = false }
 
-  fn closing_hour(self, _forecast: [scenario.Reading], _level: scenario.Metres) -> scenario.Hour?
-      fails glue.LibraryError {
-    fail glue.LibraryError { message: "ZeroDivisionError" }
+fn BrokenModule.go_wrong(self) {
+  match @fault {
+    :exception => fail glue.LibraryError { message: "ZeroDivisionError" }
+    :crash => panic("the library's process ended")
   }
 }
 
-fn main_with_broken_module() -> u8 {
-  with OldModule = BrokenModule {} { main() }
+BrokenModule is OldModule {
+  fn closing_hour(self, _forecast: [scenario.Reading], _level: scenario.Metres) -> scenario.Hour?
+      fails glue.LibraryError {
+    if not @is_in_routes { @go_wrong() }
+    0
+  }
+
+  fn nearest_shelter_plan(
+    self,
+    _villages: [Text],
+    _shelters: [Text],
+    _roads: [old_module.NamedRoad],
+  ) -> plans.Routes fails glue.LibraryError {
+    if @is_in_routes { @go_wrong() }
+    Map()
+  }
+}
+
+test "however and wherever Python goes wrong, it's blamed on the module" {
+  sim.allow_panics(1)
+  with OldModule = BrokenModule { fault: each(Fault.all), is_in_routes: each(false, true) } {
+    expect ask_old_module(scenario.parse(lane)) fails Failure { cause: :old_module_failed, .. }
+  }
+}
+
+fn main_with_exception() -> u8 {
+  with OldModule = BrokenModule { fault: :exception } { main() }
 }
 
 test "an exception in Python exits with 4, and prints no report" with scenarios {
-  scenarios.run(main_with_broken_module, autostart: false, () => {
+  scenarios.run(main_with_exception, autostart: false, () => {
     expect run_command("", input: lane) == CommandResult {
       exit_code: 4,
       stderr: "shelters: the Python module failed: ZeroDivisionError\n",
@@ -132,25 +159,13 @@ test "an exception in Python exits with 4, and prints no report" with scenarios 
   })
 }
 
-// A call panics if Python exits or crashes, or if its answer has the wrong type, as 2.5 hours does.
-type CrashingModule {}
-
-CrashingModule is OldModule {
-  forward nearest_shelter_plan
-
-  fn closing_hour(self, _forecast: [scenario.Reading], _level: scenario.Metres) -> scenario.Hour?
-      fails glue.LibraryError {
-    panic("the library's process ended")
-  }
-}
-
-fn main_with_crashing_module() -> u8 {
-  with OldModule = CrashingModule {} { main() }
+fn main_with_crash() -> u8 {
+  with OldModule = BrokenModule { fault: :crash } { main() }
 }
 
 test "a crash in Python exits with 4, and prints no report" with scenarios {
   sim.allow_panics(1)
-  scenarios.run(main_with_crashing_module, autostart: false, () => {
+  scenarios.run(main_with_crash, autostart: false, () => {
     expect run_command("", input: lane) == CommandResult {
       exit_code: 4,
       stderr: "shelters: the Python module stopped, or gave an answer of the wrong type\n",
