@@ -7,6 +7,7 @@ import glue
 import io
 import json
 import system
+import tasks
 import ./districts { District }
 import ./old_module { OldModule }
 import ./planner
@@ -57,6 +58,7 @@ fn ask_old_module(given: Scenario) -> (District, List<Group>) {
   } catch e {
     message = match e {
       glue.LibraryError(raised) => "the Python module failed: {raised}"
+      tasks.StopReport(_) => "the Python module stopped, or gave an answer of the wrong type"
       old_module.LateClosing(late) =>
         "the Python module leaves {late.road} open after the river reaches it"
       old_module.BadRoute(route) =>
@@ -80,10 +82,12 @@ fn run(options: Options) {
   }
 
   // What it says of the old plan is about Python's routes, and its new plan is the best one.
+  claim OldModule.nearest_shelter_plan.calls.size <= 1
   claim before report.comparison(reported, verdict, old_replay, new_replay) {
-    last OldModule.nearest_shelter_plan returned routes
-      and last old_module.plan returned plan
-      and rules.sends_all_at_once(reported, routes, plan)
+    last old_module.plan returned plan
+      and any OldModule.nearest_shelter_plan returned routes {
+        rules.sends_all_at_once(reported, routes, plan)
+      }
       and rules.gets_as_far_as_it_can(reported, plan, old_replay)
       and (verdict is none) == rules.is_valid(reported, plan)
       and (verdict is not none or rules.happens_as_written(plan, old_replay))

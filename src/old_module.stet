@@ -1,5 +1,6 @@
 // Calls the planners' older Python module, legacy/flood_routes.py. old_module.py answers the port.
 import glue
+import tasks
 import ./districts { District, PlaceId, RoadId }
 import ./plans { Group, Leg }
 import ./river
@@ -11,6 +12,8 @@ pub data NamedRoad { name: Text, ends: (Text, Text), hours: WalkingHours, open_u
 pub data LateClosing { road: Text }
 pub data BadRoute { village: Text }
 
+// A call panics if Python exits or crashes, or if its answer has the wrong type. So make each one
+// in `tasks.isolated`, which fails instead.
 pub port OldModule {
   // Returns none if the river stays below this level for the whole forecast.
   closing_hour(forecast: [Reading], floods_at_m: Metres) readonly -> Hour? fails glue.LibraryError
@@ -34,7 +37,7 @@ pub fn closing_hours(given: Scenario) -> List<Hour?> {
 
   var closings = List<Hour?>()
   for road in given.roads {
-    closing = OldModule.closing_hour(given.forecast, road.floods_at_m)
+    closing = tasks.isolated(() => OldModule.closing_hour(given.forecast, road.floods_at_m))
     if not river.stays_below(given.forecast, road.floods_at_m, closing else given.last_hour()) {
       fail LateClosing { road: road.name }
     }
@@ -49,8 +52,9 @@ pub fn closing_hours(given: Scenario) -> List<Hour?> {
 // rules, but its routes join up and end at shelters, so it can be replayed.
 pub fn plan(given: Scenario, district: District) -> List<Group> {
   claim if succeeds {
-    last OldModule.nearest_shelter_plan returned answer
-      and rules.sends_all_at_once(district, answer, result)
+    any OldModule.nearest_shelter_plan returned answer {
+      rules.sends_all_at_once(district, answer, result)
+    }
   }
 
   villages = given.villages.map(village => village.name)
@@ -60,7 +64,8 @@ pub fn plan(given: Scenario, district: District) -> List<Group> {
     NamedRoad { name: road.name, ends, hours: road.hours, open_until: district.open_until(road) }
   })
 
-  routes = OldModule.nearest_shelter_plan(villages, shelters, roads)
+  routes = tasks.isolated(() => OldModule.nearest_shelter_plan(villages, shelters, roads))
+  prove any OldModule.nearest_shelter_plan returned answer { identical(answer, routes) }
 
   var road_ids = Map<Text, RoadId>(), groups = List<Group>()
   for id: RoadId, road in district.roads { road_ids[road.name] = id }
@@ -83,6 +88,7 @@ pub fn plan(given: Scenario, district: District) -> List<Group> {
     groups.push(group)
   }
 
+  prove rules.sends_all_at_once(district, routes, groups)
   groups
 }
 
