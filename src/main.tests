@@ -93,6 +93,16 @@ test "a route from Python that goes nowhere is blamed on the module" {
   }
 }
 
+test "a route from Python for a village that it wasn't asked about is blamed on the module" {
+  var routes = Map<Text, List<Text>>()
+  routes["CHAR"] = ["Lane"]
+  old_module.OldModule.nearest_shelter_plan.answer_next(routes)
+  expect ask_old_module(scenario.parse(lane)) fails Failure {
+    cause: :old_module_failed,
+    message: "the Python module gave a route from \"CHAR\", which isn't a listed village",
+  }
+}
+
 test "a road that Python leaves open under water is blamed on the module" {
   closings: List<scenario.Hour?> = [3, 65_535, none]
   old_module.OldModule.closing_hour.answer_next(each(closings))
