@@ -57,6 +57,13 @@ pub fn plan(given: Scenario, district: District) -> List<Group> {
     }
   }
 
+  // No route is lost because it's under some other name.
+  claim if succeeds {
+    every OldModule.nearest_shelter_plan returned answer {
+      every name, _ in answer { given.villages.any(village => village.name == name) }
+    }
+  }
+
   villages = given.villages.map(village => village.name)
   shelters: List<Text> = given.shelters.map(shelter => shelter.name)
   roads = district.roads.map(road => {
