@@ -25,6 +25,8 @@
 - The river moves in a straight line between readings, and a closing time is rounded down to the hour.
 - If the Python module leaves a road open under water, it has failed, and there's no report. If it closes one
   early, that hour is kept.
+- The module has failed too if it gives a route for anything but a listed village, or sends people along one that
+  doesn't lead to a shelter.
 - People may step off a road at the very hour that it closes. A closed road stays closed if the river falls.
 - Nobody walks after the forecast's last reading, even on a road that would stay dry.
 - Only roads flood. People may wait at any place, and may pass a shelter or wait outside it without taking up its room.

@@ -61,6 +61,8 @@ fn ask_old_module(given: Scenario) -> (District, List<Group>) {
       tasks.StopReport(_) => "the Python module stopped, or gave an answer of the wrong type"
       old_module.LateClosing(late) =>
         "the Python module leaves {late.road} open after the river reaches it"
+      old_module.UnknownVillage(village) =>
+        "the Python module gave a route from \"{village.name}\", which isn't a listed village"
       old_module.BadRoute(route) =>
         "the Python module's route from {route.village} doesn't lead to a shelter"
     }

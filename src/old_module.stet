@@ -10,6 +10,7 @@ import ./scenario_rules
 
 pub data NamedRoad { name: Text, ends: (Text, Text), hours: WalkingHours, open_until: Hour }
 pub data LateClosing { road: Text }
+pub data UnknownVillage { name: Text }
 pub data BadRoute { village: Text }
 
 // A call panics if Python exits or crashes, or if its answer has the wrong type. So make each one
@@ -64,7 +65,7 @@ pub fn plan(given: Scenario, district: District) -> List<Group> {
     }
   }
 
-  villages = given.villages.map(village => village.name)
+  villages: List<Text> = given.villages.map(village => village.name)
   shelters: List<Text> = given.shelters.map(shelter => shelter.name)
   roads = district.roads.map(road => {
     ends = (district.places[road.ends.0].name, district.places[road.ends.1].name)
@@ -73,6 +74,9 @@ pub fn plan(given: Scenario, district: District) -> List<Group> {
 
   routes = tasks.isolated(() => OldModule.nearest_shelter_plan(villages, shelters, roads))
   prove any OldModule.nearest_shelter_plan returned answer { identical(answer, routes) }
+  for name, _ in routes {
+    if not villages.has(name) { fail UnknownVillage { name } }
+  }
 
   var road_ids = Map<Text, RoadId>(), groups = List<Group>()
   for id: RoadId, road in district.roads { road_ids[road.name] = id }
