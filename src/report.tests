@@ -13,6 +13,17 @@ test "roads are listed in the order that they close" {
     """
 }
 
+test "a road that closes after the forecast ends isn't listed" {
+  var district = fork()
+  district.roads[0].closes_at = 999
+  expect closings(district) == """
+    Roads that close by hour 8
+      Hour  Road
+         6  Dyke
+
+    """
+}
+
 test "a replay's departures, waits, arrivals and boats are all listed" {
   outcome = replay.run(fork(), [to_school("North", 100, 0, 3), to_school("South", 70, 1, 2)])
   expect details(fork(), outcome) == """
