@@ -24,6 +24,18 @@ test "a road that closes after the forecast ends isn't listed" {
     """
 }
 
+test "a road is first listed by a forecast that reaches its closing hour" (seed: u64) {
+  var district = samples.random_district(seed, last_hour: 12), tables = List<Text>()
+  for hour in 0..=12 {
+    district.last_hour = hour
+    tables.push(closings(district))
+  }
+
+  for road in district.roads {
+    expect tables.find_where(text => text.contains(road.name)) == road.closes_at
+  }
+}
+
 test "a replay's departures, waits, arrivals and boats are all listed" {
   outcome = replay.run(fork(), [to_school("North", 100, 0, 3), to_school("South", 70, 1, 2)])
   expect details(fork(), outcome) == """
