@@ -24,7 +24,7 @@
 ## Other rules
 - The river moves in a straight line between readings, and a closing time is rounded down to the hour.
 - If the Python module leaves a road open under water, it has failed, and there's no report. If it closes one
-  early, that hour is kept.
+  early, that hour is kept. A road that it closes after the forecast ends isn't listed as closing.
 - The module has failed too if it gives a route for anything but a listed village, or sends people along one that
   doesn't lead to a shelter.
 - People may step off a road at the very hour that it closes. A closed road stays closed if the river falls.

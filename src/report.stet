@@ -61,7 +61,9 @@ fn arrival_hour(district: District, sheltered: Group) -> Int {
 fn closings(district: District) -> Text {
   var rows = List<Row>()
   for road in district.roads.sorted_by(road => district.open_until(road)) {
-    if road.closes_at is some(hour) { rows.push(["{hour}", road.name]) }
+    if road.closes_at is some(hour) and hour <= district.last_hour {
+      rows.push(["{hour}", road.name])
+    }
   }
 
   section("Roads that close by hour {district.last_hour}", [right("Hour"), left("Road")], rows)
