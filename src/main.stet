@@ -9,6 +9,7 @@ import json
 import system
 import tasks
 import ./districts { District }
+import ./flows
 import ./old_module { OldModule }
 import ./planner
 import ./plans { Group }
@@ -97,7 +98,7 @@ fn run(options: Options) {
   }
 
   (district, old_plan) = ask_old_module(read_scenario(options.file))
-  new_outcome = planner.best_outcome(district) catch _ {
+  new_outcome = planner.best_outcome(district) catch flows.TooLarge(_) {
     fail Failure {
       cause: :bad_scenario,
       message: "there are too many places, roads and hours to plan",
