@@ -47,6 +47,7 @@ With a 72-hour forecast, 225 places take about 2 seconds, and 900 places with 80
   names are unique, each road joins two listed places, and it has under 2^32 people.
 - The district that's planned and reported has just the scenario's places, people, capacities and roads, and the
   closing hour that Python gave for each road's level.
+- Python is asked for routes on just those villages, shelters and roads, with those closing hours.
 - The old plan sends all of each village that Python gave a route, along that route, at hour 0 and without a stop.
   It's judged valid as written exactly when it keeps the rules.
 - In both replays:
@@ -61,13 +62,13 @@ With a 72-hour forecast, 225 places take about 2 seconds, and 900 places with 80
 **Checked on every run,** by checks that are proved to be enough. If one fails, no report is printed.
 - No closing hour is too late. The river, moving in a straight line between readings, is below each road at every
   instant before it closes, or before the forecast ends if it never does.
-- Every route joins up, from the village onward.
+- Each of Python's routes is for a listed village. If anyone lives there, it joins up and ends at a shelter.
 - No valid plan at all shelters more people than the new one. That includes a valid old plan, and the replay of
   an invalid one.
 
 **Only tested.** The first four are compared with slow models on generated cases.
 - That Python closes no road too early, on long forecasts that rise, fall and stay level.
-- That Python is asked about the right map, and chooses the nearest shelter, ties included.
+- That Python chooses the nearest shelter, ties included.
 - That among the plans that shelter the most, the new one costs the least in waiting and walking (see NOTES.md).
 - Who goes first in a replay's queue for a road or a shelter.
 - Decoding the JSON, and that a run ends and passes the checks above.

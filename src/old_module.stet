@@ -49,12 +49,35 @@ pub fn closing_hours(given: Scenario) -> List<Hour?> {
   closings
 }
 
+spec fn describes(named: NamedRoad, district: District, road: districts.Road) -> Bool {
+  named.name == road.name
+    and district.places.get(Int(road.ends.0))?.name == named.ends.0
+    and district.places.get(Int(road.ends.1))?.name == named.ends.1
+    and named.hours == road.hours
+    and named.open_until == min(road.closes_at else district.last_hour, district.last_hour)
+}
+
 // Returns the old plan, in which each village leaves at hour 0 and never waits. It may break the
 // rules, but its routes join up and end at shelters, so it can be replayed.
 pub fn plan(given: Scenario, district: District) -> List<Group> {
+  // Python is shown the whole map, and nothing else.
+  claim before OldModule.nearest_shelter_plan(starts, goals, ways) {
+    starts == given.villages.map(village => village.name)
+      and goals == given.shelters.map(shelter => shelter.name)
+      and ways.size == district.roads.size
+      and every at, road in district.roads { describes(ways[at], district, road) }
+  }
+
   claim if succeeds {
     any OldModule.nearest_shelter_plan returned answer {
       rules.sends_all_at_once(district, answer, result)
+    }
+  }
+
+  claim if succeeds {
+    every sent in result {
+      end = district.places.get(rules.position(sent, sent.legs.size))?.name
+      given.shelters.any(shelter => end == shelter.name)
     }
   }
 
