@@ -58,6 +58,8 @@ With a 72-hour forecast, 225 places take about 2 seconds, and 900 places with 80
 - In any plan's replay, people keep to a route that's planned for their village, and fall behind only while their
   next road is full. Those who are sent need a boat only if their shelter ends up full, or their next road has no
   room in any hour that's left to walk it.
+- The planner refuses a district only if it's over the size that NOTES.md gives.
+- A run that succeeds has printed the whole report.
 
 **Checked on every run,** by checks that are proved to be enough. If one fails, no report is printed.
 - No closing hour is too late. The river, moving in a straight line between readings, is below each road at every

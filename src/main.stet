@@ -97,6 +97,11 @@ fn run(options: Options) {
       and rules.no_plan_shelters_more(reported, rules.headcount(new_replay.sheltered))
   }
 
+  // A run only succeeds if it has printed the whole report.
+  claim if succeeds {
+    last report.comparison returned text and io.printed() == text.bytes
+  }
+
   (district, old_plan) = ask_old_module(read_scenario(options.file))
   new_outcome = planner.best_outcome(district) catch flows.TooLarge(_) {
     fail Failure {

@@ -8,6 +8,7 @@ import ./scenario { People }
 
 // Makes the new plan, and returns its replay.
 pub fn best_outcome(district: District) -> Outcome {
+  claim fails == ((district.places.size + district.roads.size) * (district.last_hour + 2) > 1 << 29)
   claim if succeeds { rules.keeps_every_rule(district, result) }
   claim if succeeds {
     rules.no_plan_shelters_more(district, rules.headcount(result.sheltered))
