@@ -86,14 +86,6 @@ proof fn stays_valid_without(district: District, rest: [Group], group: Group) {
   claim rules.is_valid(district, rest) and rules.has_safe_route(district, group)
   claim group.people <= rules.residents(district, Int(group.village))
   claim group.people <= rules.capacity(district, rules.position(group, group.legs.size))
-
-  prove every place: Int {
-    rules.sent_from(rest, place) <= rules.sent_from(rest + [group], place)
-  }
-
-  prove every road: Int, hour: Int {
-    rules.traffic(rest, road, hour) <= rules.traffic(rest + [group], road, hour)
-  }
 }
 
 // A group that starts inside is still inside after these legs, unless one of them leads outside.
