@@ -8,7 +8,13 @@
 - **Are whole hours fine enough?** The spec speaks of hours, so even a ten-minute lane takes one. A route
   of many short roads then looks slower than it is, and the plan may ask for more boats than are needed.
 - **Who goes first when not everyone can be sheltered?** The spec doesn't say. The new plan shelters as
-  many as it can, and so may leave a whole distant village to the boats.
+  many as it can, and so may leave a whole distant village to the boats, even one whose road floods first.
+- **May people walk on after the forecast ends?** Today they may not, so a short forecast asks for boats even
+  where no road closes. The alternative is to trust the roads that are still dry.
+- **How long can a real forecast be?** Up to 65,535 hours are accepted, and a large district with that many can
+  use up the machine's memory (see README.md). A limit of a few weeks would make that a clear refusal.
+- **Should names that nearly match be refused?** Two that differ only in capitals or by an invisible mark are two
+  places, so a shelter that's listed in both ways counts twice. Refusing them would also refuse any that are meant.
 
 ## Rules that must always hold
 1. Nobody is on a road after it closes, and no road stays open after the river reaches it.

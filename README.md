@@ -9,7 +9,8 @@ one's departures, arrivals and villages that need boats.
 
 ## Running it
 
-Build it with `stet release -o out/shelters`, which needs Python 3.11 or later and a C compiler. Then:
+Build it with `stet release -o out/shelters`, which needs Python 3.11 or later and a C compiler. Keep the
+folder shelters.foreign beside it, or it can't start, and exits with 2. Then:
 
     $ out/shelters examples/jamuna.json
     Plans for 1,850 people
@@ -23,6 +24,7 @@ command reads standard input. It exits with 0 after a report, even if boats are 
 scenario, 2 for a wrong argument or an unreadable file, 3 if output was lost, and 4 if the Python module failed.
 
 With a 72-hour forecast, 225 places take about 2 seconds, and 900 places with 800,000 people about 15.
+Time and memory grow with the last hour: 225 places and 9,999 hours take about 20 seconds and 550 MB.
 
 ## A scenario
 
@@ -73,6 +75,7 @@ With a 72-hour forecast, 225 places take about 2 seconds, and 900 places with 80
 - That Python chooses the nearest shelter, ties included.
 - That among the plans that shelter the most, the new one costs the least in waiting and walking (see NOTES.md).
 - Who goes first in a replay's queue for a road or a shelter.
-- Decoding the JSON, and that a run ends and passes the checks above.
+- Decoding the JSON, which includes giving each name its standard spelling.
+- That a run ends and passes the checks above, and which code it exits with.
 - That the printed report says what the replays found. The proofs stop where those are handed to the code that
   writes it. test/audit.py checks the closing hours and the rules again from the text.
