@@ -40,6 +40,7 @@ Time and memory grow with the last hour: 225 places and 9,999 hours take about 2
 - The forecast starts at hour 0. Hours are whole numbers up to 65,535, and levels are metres, to the centimetre.
 - A road takes `hours` to walk, either way, and closes when the river reaches `floods_at_m`. At most
   `people_per_hour` step onto it in each hour, from both ends together.
+- A village may give `"vulnerable": 120`, the number of its people who are old, sick, pregnant or very young.
 - Other places where roads meet go in `"junctions": ["Bazar"]`.
 
 ## How sure it is

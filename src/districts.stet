@@ -6,7 +6,13 @@ pub type PlaceId = index of District.places
 pub type RoadId = index of District.roads
 
 // Only a village has residents, and only a shelter has a capacity. A junction has neither.
-pub data Place { name: Text, is_village: Bool = false, residents: People = 0, capacity: People = 0 }
+pub data Place {
+  name: Text,
+  is_village: Bool = false,
+  residents: People = 0,
+  vulnerable: People = 0,
+  capacity: People = 0,
+} where vulnerable <= residents
 
 pub data Road {
   name: Text,
@@ -18,7 +24,7 @@ pub data Road {
 
 pub data District { places: List<Place>, roads: List<Road>, last_hour: Hour }
 
-// The scenario has to come from `scenario.parse`, which checks its names and its forecast.
+// The scenario has to come from `scenario.parse`, which checks its names and its numbers.
 pub fn District.new(given: Scenario, closing_hours: [Hour?]) -> District {
   require closing_hours.size == given.roads.size
   claim scenario_rules.is_district_of(result, given)
@@ -28,6 +34,7 @@ pub fn District.new(given: Scenario, closing_hours: [Hour?]) -> District {
     name: village.name,
     is_village: true,
     residents: village.people,
+    vulnerable: village.vulnerable,
   })
     + given.shelters.map(shelter => Place { name: shelter.name, capacity: shelter.capacity })
     + given.junctions.map(name => Place { name })

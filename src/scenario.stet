@@ -28,8 +28,11 @@ pub Name is FromText {
 fn standard_spelling(typed: Str) -> Text { unicode.nfc(unicode.trim(typed)) }
 
 pub data Reading { hour: Hour, level_m: Metres }
-pub data Village { name: Name, people: People }
 pub data Shelter { name: Name, capacity: People }
+
+// `vulnerable` counts those of its people who are old, sick, pregnant or very young. Its type is
+// wider than theirs, so that the message for far too many still names the village.
+pub data Village { name: Name, people: People, vulnerable: Size = 0 }
 
 // A road can be walked either way. It goes under when the river reaches `floods_at_m`.
 pub data Road {
@@ -63,6 +66,7 @@ pub type Mistake =
   | unknown_place(road: Text, place: Text)
   | road_to_itself(road: Text)
   | too_many_people
+  | too_many_vulnerable(village: Text)
 
 pub fn Mistake.message(self) -> Text {
   match self {
@@ -73,6 +77,7 @@ pub fn Mistake.message(self) -> Text {
     :unknown_place(road, place) => "the road \"{road}\" ends at \"{place}\", which isn't listed"
     :road_to_itself(road) => "the road \"{road}\" ends where it starts"
     :too_many_people => "the villages have more than 4,294,967,295 people in all"
+    :too_many_vulnerable(name) => "the village \"{name}\" has more vulnerable people than people"
   }
 }
 
@@ -95,6 +100,10 @@ fn check_scenario(parsed: Scenario) {
   check_names(parsed)
   if People.of(parsed.villages.sum(village => i128(village.people))) is none {
     fail Mistake.too_many_people
+  }
+
+  for village in parsed.villages {
+    if village.vulnerable > village.people { fail Mistake.too_many_vulnerable(village.name) }
   }
 }
 

@@ -29,6 +29,21 @@ test "names are unique, and a road joins two listed places" {
   expect parse(json.encode(doubled)) fails :repeated_road("Lane")
 }
 
+test "a village's vulnerable are a whole number of its people, and none if left out" {
+  expect parse(lane).villages[0].vulnerable == 0
+
+  all_of_them = parse_with("250", `250, "vulnerable": 250`)
+  expect districts.District(all_of_them, [none]).places[0].vulnerable == 250
+  expect parse_with(
+    "250",
+    `250, "vulnerable": ` + each("251", "4294967296"),
+  ) fails :too_many_vulnerable("Char")
+  expect parse_with("250", `250, "vulnerable": ` + each("-1", "1.5")) fails json.Error {
+    path: "villages[0].vulnerable",
+    ..,
+  }
+}
+
 // Some Bangla keyboards type the ড় of পাড়া as one character, and others as ড and a dot.
 const para_as_one = "পা\u{9dc}া"
 const para_with_dot = "পা\u{9a1}\u{9bc}া"

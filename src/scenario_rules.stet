@@ -33,6 +33,7 @@ pub spec fn is_well_formed(given: Scenario) -> Bool {
   runs_forward(given.forecast)
     and has_clear_names(given)
     and given.villages.sum(village => village.people) < 1 << 32
+    and every village in given.villages { village.vulnerable <= village.people }
 }
 
 // A time that needn't be a whole hour. It is `ticks / ticks_per_hour` hours into the forecast.
@@ -79,6 +80,7 @@ pub spec fn has_places_of(district: District, given: Scenario) -> Bool {
     and every at, place in district.places { place.is_village == (at < first_shelter) }
     and every at, village in given.villages {
       is_place(district, at, village.name, village.people, 0)
+        and district.places.get(at)?.vulnerable == village.vulnerable
     }
     and every at, shelter in given.shelters {
       is_place(district, first_shelter + at, shelter.name, 0, shelter.capacity)
