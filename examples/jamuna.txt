@@ -10,6 +10,12 @@ Roads that close by hour 12
      5  School Lane
      6  Ghat Road
 
+Villages cut off by hour 12
+  Hour  Village     People  Sheltered (old)  Sheltered (new)
+     3  Noya Char      350              150              300
+     4  Char Para      900              500              900
+     6  Majhi Para     600              150              600
+
 OLD PLAN: everyone to the nearest shelter at once
 It isn't valid as written: School is sent 1,850 but holds 800.
 In this replay people queue for roads, and stop at a closed road or a full shelter.

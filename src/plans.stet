@@ -32,3 +32,10 @@ pub data Outcome { sheltered: List<Group> = [], stranded: List<Stranded> = [] }
 
 pub fn Outcome.sheltered_count(self) -> Int { @sheltered.sum(group => group.people) }
 pub fn Outcome.stranded_count(self) -> Int { @stranded.sum(stranded => stranded.group.people) }
+
+// How many of each place's own people are sheltered.
+pub fn Outcome.sheltered_by_village(self, district: District) -> List<Int> {
+  var people = List.filled(district.places.size, 0)
+  for group in @sheltered { people[Int(group.village)] += group.people }
+  people
+}

@@ -1,6 +1,7 @@
 // Writes the report that planners read.
 import printf
 import unicode { Align }
+import ./cut_offs
 import ./districts { District, PlaceId }
 import ./plans { Group, Outcome }
 import ./rules
@@ -37,6 +38,7 @@ pub fn comparison(
   [
     section(title, columns, rows),
     closings(district),
+    cut_off_villages(district, old_outcome, new_outcome),
     old_plan(district, violation, old_outcome),
     new_plan(district, new_outcome),
   ].join("\n")
@@ -67,6 +69,30 @@ fn closings(district: District) -> Text {
   }
 
   section("Roads that close by hour {district.last_hour}", [right("Hour"), left("Road")], rows)
+}
+
+fn cut_off_villages(district: District, old_outcome: Outcome, new_outcome: Outcome) -> Text {
+  var villages = List<(Int, Size)>()
+  for id, cut_off_at in cut_offs.hours(district) {
+    if cut_off_at is some(hour) and district.places[id].residents > 0 { villages.push((hour, id)) }
+  }
+
+  by_old = old_outcome.sheltered_by_village(district)
+  by_new = new_outcome.sheltered_by_village(district)
+  rows: List<Row> = villages.sorted().map(((hour, id)) => {
+    village = district.places[id]
+    people = village.residents.with_commas()
+    ["{hour}", village.name, people, by_old[id].with_commas(), by_new[id].with_commas()]
+  })
+
+  columns = [
+    right("Hour"),
+    left("Village"),
+    right("People"),
+    right("Sheltered (old)"),
+    right("Sheltered (new)"),
+  ]
+  section("Villages cut off by hour {district.last_hour}", columns, rows)
 }
 
 fn old_plan(district: District, violation: Violation?, outcome: Outcome) -> Text {

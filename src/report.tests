@@ -36,6 +36,25 @@ test "a road is first listed by a forecast that reaches its closing hour" (seed:
   }
 }
 
+test "cut-off villages that have people are listed by hour, and then in the scenario's order" {
+  var district = fork()
+  district.roads[1].closes_at = 1
+  district.places.push(districts.Place { name: "Island", is_village: true, residents: 1_000 })
+  district.places.push(districts.Place { name: "Empty", is_village: true })
+  district.places.push(districts.Place { name: "Beel", is_village: true, residents: 5 })
+  old_outcome = replay.run(district, [to_school("North", 100, 0, 1)])
+  new_outcome = replay.run(district, [to_school("South", 50, 0, 1)])
+  expect cut_off_villages(district, old_outcome, new_outcome) == """
+    Villages cut off by hour 8
+      Hour  Village  People  Sheltered (old)  Sheltered (new)
+         0  Island    1,000                0                0
+         0  Beel          5                0                0
+         1  South        80                0               50
+         2  North       100              100                0
+
+    """
+}
+
 test "a replay's departures, waits, arrivals and boats are all listed" {
   outcome = replay.run(fork(), [to_school("North", 100, 0, 3), to_school("South", 70, 1, 2)])
   expect details(fork(), outcome) == """
