@@ -1,5 +1,5 @@
-// A slow model of the new plan's choice among the plans that shelter the most. Its costs come from
-// NOTES.md, and it shares no code with the planner or the flow library.
+// A slow model of the new plan's choice among the plans that shelter the most. Its ranks and costs
+// come from NOTES.md, and it shares no code with the planner or the flow library.
 import ./districts { District, Place }
 import ./plans { Group }
 
@@ -9,12 +9,50 @@ fn waiting_cost(place: Place) -> Int {
   if place.is_village { 2 } else { 3 }
 }
 
-pub data Score { sheltered: Int = 0, cost: Int = 0 }
+fn has_chain(district: District, hour: Int, visited: [Int]) -> Bool {
+  here = visited[visited.size - 1]
+  if district.places[here].capacity > 0 { return true }
+
+  for road in district.roads {
+    if road.people_per_hour == 0 or hour >= (road.closes_at else Int.max_value()) { continue }
+
+    (a, b) = (Int(road.ends.0), Int(road.ends.1))
+    for (from, to) in [(a, b), (b, a)] {
+      if from == here and not visited.has(to) and has_chain(district, hour, visited + [to]) {
+        return true
+      }
+    }
+  }
+
+  false
+}
+
+fn rank(district: District, village: Int, is_vulnerable: Bool) -> Int {
+  hour_count = district.last_hour + 1
+  for hour in 0..hour_count {
+    if not has_chain(district, hour, [village]) {
+      return if is_vulnerable { hour } else { hour_count + hour }
+    }
+  }
+
+  2 * hour_count + if is_vulnerable { 0 } else { 1 }
+}
+
+// This is more than all the waiting and walking in any district that's small enough for the model.
+const rank_cost = 1_000_000_000
+
+pub data Score { sheltered_by_rank: Map<Int, Int> = Map(), cost: Int = 0 }
 
 pub fn score(district: District, groups: [Group]) -> Score {
   var total = Score {}
+  for at, village in district.places {
+    sheltered = groups.filter(group => Int(group.village) == at).sum(group => group.people)
+    for person in 0..sheltered {
+      total.sheltered_by_rank.increment(rank(district, at, person < village.vulnerable))
+    }
+  }
+
   for group in groups {
-    total.sheltered += group.people
     var place = group.village, hour = 0
     for leg in group.legs {
       walked = district.roads[leg.road].hours
@@ -48,7 +86,9 @@ fn all_steps(district: District) -> List<Step> {
   inside = district.last_hour + 1
   var steps = List<Step>()
   for at, place in district.places {
-    steps += pair(start, spot(district, at, 0), place.residents, 0)
+    (home, others) = (spot(district, at, 0), place.residents - place.vulnerable)
+    steps += pair(start, home, place.vulnerable, rank(district, at, true) * rank_cost)
+    steps += pair(start, home, others, rank(district, at, false) * rank_cost)
     steps += pair(spot(district, at, inside), safe, place.capacity, 0)
   }
 
@@ -107,9 +147,13 @@ fn cheapest_way(steps: [Step], spot_count: Size) -> List<Int>? {
 pub fn best_score(district: District) -> Score {
   var steps = all_steps(district), total = Score {}
   while cheapest_way(steps, spot(district, 0, district.last_hour + 2)) is some(way) {
-    total.sheltered += 1
     for at in way {
-      total.cost += steps[at].cost
+      if steps[at].from == start {
+        total.sheltered_by_rank.increment(steps[at].cost / rank_cost)
+      } else {
+        total.cost += steps[at].cost
+      }
+
       steps[at].room -= 1
       steps[at ^ 1].room += 1
     }

@@ -1,12 +1,14 @@
-// Finds how many people should take each road in each hour, as a minimum-cost maximum flow.
+// Finds how many people should take each road in each hour, as a maximum flow that serves the
+// ranks in order, and then costs the least.
 //
 // The network has a node for each place at each hour. A road joins its ends at the hours when it
 // can still be walked, and waiting joins a place to itself an hour later. People enter at their
 // village at hour 0, and leave through a shelter's door, which is one node for all hours.
-import graph
 import ./cuts { Cut }
 import ./districts { District, PlaceId, RoadId }
 import ./plans { Leg }
+import ./ranked_flow { Problem, sink, unlimited }
+import ./ranks { Rank }
 import ./scenario { People }
 
 // What an hour costs each person who isn't yet in a shelter. Waiting in a village is better than at
@@ -17,8 +19,7 @@ const village_hour_cost = 2
 const roadside_hour_cost = 3
 const walking_hour_cost = 4
 
-const unlimited = u32.max_value()  // No district has more people.
-const max_graph_size = 1 << 30     // The graph library's limit on nodes and on edges.
+const max_graph_size = 1 << 30  // The graph library's limit on nodes and on edges.
 
 pub type Action = walk(Leg) | enter_shelter
 pub data Move { hour: Size, place: PlaceId, action: Action }
@@ -30,14 +31,10 @@ pub data TooLarge {}
 
 type Network {
   district: read District,
-  edges: List<(Int, Int)> = [],
-  capacities: List<u32> = [],
-  costs: List<u32> = [],
+  ranks: List<Rank>,  // The problem knows each by its position here.
+  problem: Problem,
   moves: List<(Size, Move)> = [],  // with the edge that stands for each
 }
-
-const source = 0
-const sink = 1
 
 fn door(place: PlaceId) -> Int { 2 + Int(place) }
 
@@ -45,16 +42,18 @@ fn Network.node(self, place: PlaceId, hour: Int) -> Int {
   door(place) + (hour + 1) * @district.places.size
 }
 
-fn Network.node_count(self) -> Int { 2 + (@district.last_hour + 2) * @district.places.size }
-
 fn Network.new(district: District) -> Network {
   most_edges = 2 * (district.places.size + district.roads.size) * (district.last_hour + 2)
   if most_edges > max_graph_size { fail TooLarge {} }
 
-  var network = Network { district }
+  by_place = ranks.by_place(district)
+  in_order = ranks.in_order(by_place)
+  problem = Problem(2 + (district.last_hour + 2) * district.places.size, in_order.size)
+  var network = Network { district, ranks: in_order, problem }
   for id: PlaceId, place in district.places {
-    network.add_edge(source, network.node(id, 0), place.residents)
-    network.add_edge(door(id), sink, place.capacity)
+    network.add_people(id, place.vulnerable, by_place[Int(id)].vulnerable)
+    network.add_people(id, place.residents - place.vulnerable, by_place[Int(id)].others)
+    network.problem.add_edge(door(id), sink, place.capacity)
   }
 
   for hour in 0..=district.last_hour {
@@ -65,17 +64,21 @@ fn Network.new(district: District) -> Network {
   network
 }
 
+fn Network.add_people(edit self, village: PlaceId, people: People, rank: Rank) {
+  @problem.add_supply(@node(village, 0), people, @ranks.partition_point(each => each < rank))
+}
+
 fn Network.add_places(edit self, hour: Size) {
   district = @district
   for id: PlaceId, place in district.places {
     if place.capacity > 0 {
-      @moves.push((@edges.size, Move { hour, place: id, action: :enter_shelter }))
-      @add_edge(@node(id, hour), door(id), unlimited)
+      @moves.push((@problem.edges.size, Move { hour, place: id, action: :enter_shelter }))
+      @problem.add_edge(@node(id, hour), door(id), unlimited)
     }
 
     if hour < district.last_hour {
       cost = if place.is_village { village_hour_cost } else { roadside_hour_cost }
-      @add_edge(@node(id, hour), @node(id, hour + 1), unlimited, cost)
+      @problem.add_edge(@node(id, hour), @node(id, hour + 1), unlimited, cost)
     }
   }
 }
@@ -89,40 +92,32 @@ fn Network.add_roads(edit self, hour: Size) {
     cost = road.hours * walking_hour_cost
     for (from, to) in [road.ends, (road.ends.1, road.ends.0)] {
       action = Action.walk(Leg { hour, road: id, to })
-      @moves.push((@edges.size, Move { hour, place: from, action }))
-      @add_edge(@node(from, hour), @node(to, arrival), road.people_per_hour, cost)
+      @moves.push((@problem.edges.size, Move { hour, place: from, action }))
+      @problem.add_edge(@node(from, hour), @node(to, arrival), road.people_per_hour, cost)
     }
   }
 }
 
-fn Network.add_edge(edit self, from: Int, to: Int, capacity: People, cost: Int = 0) {
-  @edges.push((from, to))
-  @capacities.push(u32(capacity))
-  @costs.push(u32(cost))
-}
-
 pub fn solve(district: District) -> Flow {
   network = Network(district)
-  solver = graph.Network.from_edges(network.node_count(), network.edges)
-    else panic("the network's size was checked")
-  flow =
-    solver.min_cost_flow(source, sink, network.capacities, network.costs, district.population())
+  flow = network.problem.solve()
 
   var moves = List<(Move, People)>()
   for (edge, move) in network.moves {
     if flow.edge_flows[edge] > 0 { moves.push((move, flow.edge_flows[edge])) }
   }
 
-  // Any number of people can wait, so a place that's on the source's side stays there.
-  var inside_from = List<Size>()
-  for id: PlaceId, _ in district.places {
-    var hour = 0
-    while hour <= district.last_hour and not flow.is_source_side[network.node(id, hour)] {
-      hour += 1
-    }
+  var cut = Cut { inside_from: List.filled(district.places.size, district.last_hour + 1) }
+  for zone in 0..network.ranks.size { network.widen(edit cut, flow.zones, zone) }
 
-    inside_from.push(hour)
+  Flow { moves, cut }
+}
+
+// Takes every zone up to this one inside the cut. Any number of people can wait, so a place that's
+// inside at one hour is inside at all later ones.
+fn Network.widen(self, edit cut: Cut, zones: [Size], last_zone: Size) {
+  for id: PlaceId, _ in @district.places {
+    edit hour = cut.inside_from[Int(id)]
+    while hour > 0 and zones[@node(id, hour - 1)] <= last_zone { hour -= 1 }
   }
-
-  Flow { moves, cut: Cut { inside_from } }
 }

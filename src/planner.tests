@@ -1,7 +1,7 @@
 import random
 import ./cost_model
 import ./districts { Place }
-import ./samples { add_road, fork, random_district }
+import ./samples { add_road, contested_district, fork, random_district }
 import ./scenario
 import ./validation
 
@@ -72,11 +72,13 @@ fn crowded_district(seed: u64) -> District {
     )
   }
 
+  samples.choose_vulnerable(edit district, edit rng)
   district
 }
 
-test "no plan that shelters as many costs less" (seed: u64) {
-  for district in [crowded_district(seed), random_district(seed, last_hour: Int(seed % 9))] {
+test "each rank gets what a slow model gives it, and no such plan costs less" (seed: u64) {
+  small = random_district(seed, last_hour: Int(seed % 9))
+  for district in [small, crowded_district(seed), contested_district(seed)] {
     expect cost_model.score(district, best_outcome(district).sheltered)
       == cost_model.best_score(district)
   }
@@ -104,7 +106,7 @@ test "10 hours of walking count as much as 20 at home, or 13 and a third at the 
 }
 
 test "the new plan is valid as written, and its replay changes nothing" (seed: u64) {
-  district = random_district(seed, last_hour: 10)
+  district = each(random_district(seed, last_hour: 10), contested_district(seed))
   plan = split_into_groups(district, flows.solve(district))
   expect validation.first_violation(district, plan) is none
 
@@ -129,6 +131,16 @@ test "a village walks to a farther shelter, to leave room for one that has no ch
     samples.group(district, "South", 10, [(0, "Path", "School")]),
     samples.group(district, "North", 10, [(0, "Dyke", "College")]),
   ]
+}
+
+test "an earlier rank outweighs the longest walk" {
+  var district = District { ..fork(), roads: [], last_hour: 65_535 }
+  district.places[1].vulnerable = 1
+  district.places[2].capacity = 1
+  add_road(edit district, "Lane", ("North", "School"), 1, 10)
+  add_road(edit district, "Highway", ("South", "School"), 65_535, 10)
+  expect best_outcome(district).sheltered
+    == [samples.group(district, "South", 1, [(0, "Highway", "School")])]
 }
 
 test "people wait at home, unless their own lane is about to close" {

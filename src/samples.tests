@@ -78,6 +78,35 @@ pub fn random_district(seed: u64, last_hour: Hour) -> District {
     add_road(edit district, "Road {number}", between, rng.between(1, 2), rng.below(6), closes_at)
   }
 
+  choose_vulnerable(edit district, edit rng)
+  district
+}
+
+pub fn choose_vulnerable(edit district: District, edit rng: random.Rng) {
+  for edit place in district.places {
+    if rng.chance(0.7) { place.vulnerable = rng.between(0, place.residents) }
+  }
+}
+
+// Five villages that are cut off at different hours, and compete for narrow roads and little room.
+pub fn contested_district(seed: u64) -> District {
+  var rng = random.new(seed), district = District { places: [], roads: [], last_hour: 6 }
+  for name in ["North", "South", "East", "West", "Char"] {
+    district.places.push(Place { name, is_village: true, residents: rng.below(12) })
+  }
+
+  for name in ["School", "College", "Madrasa"] {
+    district.places.push(Place { name, capacity: if rng.chance(0.2) { 0 } else { rng.below(16) } })
+  }
+
+  for number in 0..rng.between(7, 13) {
+    ends = rng.sample(district.places, 2)
+    between = (ends[0].name[..], ends[1].name[..])
+    closes_at = rng.between(1, 8)
+    add_road(edit district, "Road {number}", between, rng.between(1, 2), rng.below(4), closes_at)
+  }
+
+  choose_vulnerable(edit district, edit rng)
   district
 }
 
