@@ -98,7 +98,7 @@ fn check_shelters(district: District, groups: [Group]) {
 }
 
 // Returns the number of people for each road and hour that the plan uses.
-fn count_traffic(groups: [Group]) -> Map<(Int, Int), Int> {
+pub fn count_traffic(groups: [Group]) -> Map<(Int, Int), Int> {
   claim every id: Int, hour: Int {
     (result.get((id, hour)) else 0) == rules.traffic(groups, id, hour)
   }
