@@ -73,5 +73,5 @@ Arrivals
   College     7     100  Majhi Para  1,000 of 1,200
 
 Villages that need boats
-  Village       People  Waiting at  Why
-  Noya Char  50 of 350  Noya Char   not in the plan
+  Village       People  Vulnerable  Cut off  Why
+  Noya Char  50 of 350           0  hour 3   the roads are full

@@ -41,7 +41,8 @@ test "a village that's cut off from the start needs boats in both plans" with sc
     flooded = run_command("", input: lane.replace("19.50", "18.00").replace("Char", "চর"))
     expect flooded.exit_code == 0
     expect flooded.stdout.count("Departures: none") == 2
-    expect flooded.stdout.count("250 of 250  চর") == 2
+    expect flooded.stdout.count("250 of 250  চর") == 1
+    expect flooded.stdout.ends_with("চর       250 of 250           0  hour 0   no route in time\n")
   })
 }
 

@@ -1,6 +1,7 @@
 // Writes the report that planners read.
 import printf
 import unicode { Align }
+import ./boats
 import ./cut_offs
 import ./districts { District, PlaceId }
 import ./plans { Group, Outcome }
@@ -102,15 +103,17 @@ fn old_plan(district: District, violation: Violation?, outcome: Outcome) -> Text
       + "In this replay people queue for roads, and stop at a closed road or a full shelter.\n"
   }
 
-  "OLD PLAN: everyone to the nearest shelter at once\n{verdict}\n" + details(district, outcome)
+  "OLD PLAN: everyone to the nearest shelter at once\n{verdict}\n"
+    + details(district, outcome, stranded_people(district, outcome))
 }
 
 fn new_plan(district: District, outcome: Outcome) -> Text {
-  "NEW PLAN: departures spread across roads and hours\n\n" + details(district, outcome)
+  "NEW PLAN: departures spread across roads and hours\n\n"
+    + details(district, outcome, boat_requests(district, outcome))
 }
 
-fn details(district: District, outcome: Outcome) -> Text {
-  [departures(district, outcome), arrivals(district, outcome), boats(district, outcome)].join("\n")
+fn details(district: District, outcome: Outcome, boat_list: Text) -> Text {
+  [departures(district, outcome), arrivals(district, outcome), boat_list].join("\n")
 }
 
 // Lists everyone who sets out, including those who are stranded on the way.
@@ -164,7 +167,7 @@ fn arrivals(district: District, outcome: Outcome) -> Text {
   section("Arrivals", columns, rows)
 }
 
-fn boats(district: District, outcome: Outcome) -> Text {
+fn stranded_people(district: District, outcome: Outcome) -> Text {
   var waiting = Map<(PlaceId, PlaceId, Text), Int>()
   for stranded in outcome.stranded {
     group = stranded.group
@@ -187,5 +190,25 @@ fn boats(district: District, outcome: Outcome) -> Text {
   }
 
   columns = [left("Village"), right("People"), left("Waiting at"), left("Why")]
+  section("Villages that need boats", columns, rows)
+}
+
+fn boat_requests(district: District, outcome: Outcome) -> Text {
+  by_danger = boats.requests(district, outcome)
+    .sorted_by(request => (request.cut_off_at is none, request.cut_off_at else 0))
+  rows: List<Row> = by_danger.map(request => {
+    village = district.places[request.village]
+    people = "{request.people.with_commas()} of {village.residents.with_commas()}"
+    cut_off = request.cut_off_at.map(hour => "hour {hour}") else "no"
+    reason = match request.reason {
+      :no_route => "no route in time"
+      :shelter_full(shelter) => "{district.places[shelter].name} is full"
+      :roads_full => "the roads are full"
+    }
+
+    [village.name, people, request.vulnerable.with_commas(), cut_off, reason]
+  })
+
+  columns = [left("Village"), right("People"), right("Vulnerable"), left("Cut off"), left("Why")]
   section("Villages that need boats", columns, rows)
 }

@@ -104,8 +104,11 @@ def walk(scenario, departures):
     return arrived, stranded
 
 
-def audit_plan(scenario, text):
-    """Checks one plan's tables. Returns how many are sheltered, and how many need a boat."""
+def audit_plan(scenario, text, boats):
+    """Checks one plan's tables. Returns how many are sheltered, and how many need a boat.
+
+    Each of `boats` is a village, a count of its people and the place where they wait.
+    """
     arrived, stranded = walk(scenario, table(text, "Departures"))
 
     listed, occupants, counted = Counter(), Counter(), Counter()
@@ -118,7 +121,7 @@ def audit_plan(scenario, text):
     assert listed == arrived, "the arrivals don't match the departures"
 
     away_from_home = Counter()
-    for village, people, place, _ in table(text, "Villages that need boats"):
+    for village, people, place in boats:
         counted[village] += number(people)
         if place != village:
             away_from_home[village, place] += number(people)
@@ -142,7 +145,10 @@ def audit(seed, side, last_hour, river):
     scenario = generate(rng, side, river(rng, last_hour))
     report = subprocess.check_output([os.environ["PROGRAM"]], input=json.dumps(scenario), text=True)
     audit_closings(scenario, report)
-    old, new = (audit_plan(scenario, text) for text in report.split("NEW PLAN"))
+    old_text, new_text = report.split("NEW PLAN")
+    old_boats, new_boats = (table(text, "Villages that need boats") for text in [old_text, new_text])
+    old = audit_plan(scenario, old_text, [row[:3] for row in old_boats])
+    new = audit_plan(scenario, new_text, [(village, people, village) for village, people, *_ in new_boats])
     assert [row[1:3] for row in table(report, "Plans for")] == [old, new], "the totals are wrong"
     assert new[0] >= old[0], "the new plan shelters fewer people"
     return old[0] > 0 and "It is valid as written." in report
