@@ -5,6 +5,7 @@ import server/scenarios { CommandResult, run_command, start_command }
 const lane: Str = embed "../examples/one-lane.json"
 const jamuna: Str = embed "../examples/jamuna.json"
 const jamuna_report: Str = embed "../examples/jamuna.txt"
+const cases = embed "../test/cases/"
 
 fn with_tool(scene: fn()) {
   scenarios.run(
@@ -43,6 +44,36 @@ test "a village that's cut off from the start needs boats in both plans" with sc
     expect flooded.stdout.count("Departures: none") == 2
     expect flooded.stdout.count("250 of 250  চর") == 1
     expect flooded.stdout.ends_with("চর       250 of 250           0  hour 0   no route in time\n")
+  })
+}
+
+fn case_file(name: Str) -> Text {
+  (_, contents) = cases.first_where(file => file.0 == name) else panic("no such case")
+  contents.utf8_lossy()
+}
+
+test "those in most danger go first, and the report says why the rest need boats" with scenarios {
+  name = each(
+    "cut-off-first",
+    "vulnerable-by-hour",
+    "vulnerable-on-dry-land",
+    "shared-bridge",
+    "no-place-lost",
+    "no-route",
+    "tied-shelters",
+  )
+  with_tool(() => {
+    expect run_command("", input: case_file("{name}.json"))
+      == CommandResult { stdout: case_file("{name}.txt") }
+  })
+}
+
+test "too many vulnerable people exits with 1, and names the village" with scenarios {
+  with_tool(() => {
+    expect run_command("", input: case_file("too-many-vulnerable.json")) == CommandResult {
+      exit_code: 1,
+      stderr: "shelters: the village \"Char\" has more vulnerable people than people\n",
+    }
   })
 }
 
