@@ -15,6 +15,7 @@ pub data Cut { inside_from: List<Size> }
 pub fn Cut.limit(self, district: District) -> Int {
   require @inside_from.size == district.places.size
   claim rules.no_plan_shelters_more(district, result)
+  claim result == @total_limit(district)
 
   var total = 0
   for id, place in district.places {
@@ -36,6 +37,27 @@ pub fn Cut.limit(self, district: District) -> Int {
     if rules.is_valid(district, plan) { rules.headcount(plan) <= total }
   } by {
     limits_every_plan(district, self, plan)
+  }
+
+  total
+}
+
+// The same limit for just some of the people. `chosen` says how many they are in each place.
+pub fn Cut.limit_among(self, district: District, chosen: [Int]) -> Int {
+  require chosen.size == district.places.size
+  claim every plan: List<Group> {
+    if rules.is_valid(district, plan) { rules.headcount_among(district, plan, chosen) <= result }
+  } by {
+    limits_the_chosen(district, self, plan, chosen)
+  }
+
+  var total = @limit(district)
+  for id, place in district.places {
+    invariant total
+      == @total_limit(district)
+        - range_list(0, id).sum(each => @unchosen_outside(district, chosen, each))
+
+    if @inside_from[id] > 0 { total -= place.residents - chosen[id] }
   }
 
   total

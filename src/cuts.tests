@@ -8,3 +8,8 @@ test "a cut may run through the villages, the shelters or the roads" {
   // The dyke takes 60 people at each of the hours 1 to 4.
   expect Cut { inside_from: [0, 0, 9, 1] }.limit(fork()) == 4 * 60
 }
+
+test "a limit for some of the people leaves out the others who start outside" {
+  expect Cut { inside_from: [9, 9, 9, 9] }.limit_among(fork(), [30, 5, 0, 0]) == 35
+  expect Cut { inside_from: [0, 0, 0, 0] }.limit_among(fork(), [30, 5, 0, 0]) == 150
+}

@@ -24,8 +24,9 @@ const max_graph_size = 1 << 30  // The graph library's limit on nodes and on edg
 pub type Action = walk(Leg) | enter_shelter
 pub data Move { hour: Size, place: PlaceId, action: Action }
 
-// `moves` says how many people make each move, in order of time. `cut` is a minimum cut.
-pub data Flow { moves: List<(Move, People)>, cut: Cut }
+// `moves` says how many people make each move, in order of time. `cut` is a minimum cut, and
+// `rank_cuts` has one for each rank together with the earlier ones.
+pub data Flow { moves: List<(Move, People)>, cut: Cut, rank_cuts: Map<Rank, Cut> }
 
 pub data TooLarge {}
 
@@ -108,9 +109,13 @@ pub fn solve(district: District) -> Flow {
   }
 
   var cut = Cut { inside_from: List.filled(district.places.size, district.last_hour + 1) }
-  for zone in 0..network.ranks.size { network.widen(edit cut, flow.zones, zone) }
+  var rank_cuts = Map<Rank, Cut>()
+  for zone, rank in network.ranks {
+    network.widen(edit cut, flow.zones, zone)
+    rank_cuts[rank] = cut
+  }
 
-  Flow { moves, cut }
+  Flow { moves, cut, rank_cuts }
 }
 
 // Takes every zone up to this one inside the cut. Any number of people can wait, so a place that's

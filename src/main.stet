@@ -8,6 +8,7 @@ import io
 import json
 import system
 import tasks
+import ./danger_rules
 import ./districts { District }
 import ./flows
 import ./old_module { OldModule }
@@ -95,6 +96,7 @@ fn run(options: Options) {
       and (verdict is none) == rules.is_valid(reported, plan)
       and (verdict is not none or rules.happens_as_written(plan, old_replay))
       and rules.no_plan_shelters_more(reported, rules.headcount(new_replay.sheltered))
+      and danger_rules.puts_danger_first(reported, new_replay.sheltered)
   }
 
   // A run only succeeds if it has printed the whole report.

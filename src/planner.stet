@@ -1,7 +1,10 @@
 // Makes the new plan from a flow. A flow only counts people, so this decides who they are.
+import ./cuts { Cut }
+import ./danger_rules
 import ./districts { District, PlaceId }
 import ./flows { Flow }
 import ./plans { Group, Outcome }
+import ./ranks { PlaceRanks, Rank }
 import ./replay
 import ./rules
 import ./scenario { People }
@@ -14,12 +17,50 @@ pub fn best_outcome(district: District) -> Outcome {
     rules.no_plan_shelters_more(district, rules.headcount(result.sheltered))
   }
 
+  claim if succeeds { danger_rules.puts_danger_first(district, result.sheltered) }
+
   flow = flows.solve(district)
   outcome = replay.run(district, split_into_groups(district, flow))
 
-  // Nothing is proved about the solver, so its cut has to show that no plan could do better.
+  // Nothing is proved about the solver, so its cuts have to show that no plan could do better.
   if outcome.sheltered_count() != flow.cut.limit(district) { panic("the new plan isn't the best") }
+  if not serves_each_rank(district, outcome, flow.rank_cuts) { panic("a rank has lost a place") }
   outcome
+}
+
+// Whether each rank, together with the earlier ones, has as many sheltered as its cut allows.
+fn serves_each_rank(district: District, outcome: Outcome, rank_cuts: Map<Rank, Cut>) -> Bool {
+  claim if result { danger_rules.puts_danger_first(district, outcome.sheltered) }
+
+  by_place = ranks.by_place(district)
+  sheltered = outcome.sheltered_by_village(district)
+  in_order = ranks.in_order(by_place)
+  for done, rank in in_order {
+    invariant every earlier in in_order[..done] {
+      danger_rules.is_best_up_to(district, outcome.sheltered, earlier)
+    }
+
+    people = ranks.people_up_to(district, by_place, rank)
+    var served = 0
+    for at in 0..people.size {
+      invariant served == range_list(0, at).sum(
+        village => min(
+          rules.sent_from(outcome.sheltered, village),
+          danger_rules.people_up_to(district, village, rank),
+        )
+      )
+
+      served += min(sheltered[at], people[at])
+    }
+
+    if served != rank_cuts[rank].limit_among(district, people) { return false }
+    prove every plan: List<Group> {
+      rules.headcount_among(district, plan, people)
+        == danger_rules.sheltered_up_to(district, plan, rank)
+    }
+  }
+
+  true
 }
 
 fn split_into_groups(district: District, flow: Flow) -> List<Group> {

@@ -1,5 +1,6 @@
 // A plan is a list of groups. Whoever isn't in one stays at home, and needs a boat.
 import ./districts { District, PlaceId, RoadId }
+import ./rules
 import ./scenario { People }
 
 // The group steps onto `road` at `hour`, and walks along it to `to`.
@@ -35,7 +36,15 @@ pub fn Outcome.stranded_count(self) -> Int { @stranded.sum(stranded => stranded.
 
 // How many of each place's own people are sheltered.
 pub fn Outcome.sheltered_by_village(self, district: District) -> List<Int> {
+  claim result.size == district.places.size
+  claim every village, count in result { count == rules.sent_from(@sheltered, village) }
+
   var people = List.filled(district.places.size, 0)
-  for group in @sheltered { people[Int(group.village)] += group.people }
+  for at, group in @sheltered {
+    invariant every village, count in people { count == rules.sent_from(@sheltered[..at], village) }
+
+    people[Int(group.village)] += group.people
+  }
+
   people
 }

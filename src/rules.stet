@@ -130,6 +130,13 @@ pub spec fn no_plan_shelters_more(district: District, people: Int) -> Bool {
   }
 }
 
+// Suppose that this many of each village's people are chosen. These are the most of them that can
+// be in the groups.
+pub spec fn headcount_among(district: District, groups: [Group], chosen: [Int]) -> Int {
+  range_list(0, district.places.size)
+    .sum(village => min(sent_from(groups, village), chosen.get(village) else 0))
+}
+
 // Each group that the plan sends is sheltered whole, by its own route and at its own hours, and
 // nobody else is. Only those whom it leaves at home need a boat.
 pub spec fn happens_as_written(plan: [Group], outcome: Outcome) -> Bool {

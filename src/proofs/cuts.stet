@@ -49,11 +49,22 @@ spec fn Cut.roads_load(self, district: District, plan: [Group]) -> Int {
   range_list(0, district.roads.size).sum(road => @road_load(district, plan, road))
 }
 
+spec fn Cut.total_limit(self, district: District) -> Int {
+  range_list(0, district.places.size).sum(place => @place_limit(district, place))
+    + range_list(0, district.roads.size).sum(road => @road_limit(district, road))
+}
+
+spec fn Cut.unchosen_outside(self, district: District, chosen: [Int], place: Int) -> Int {
+  if @is_inside(place, 0) {
+    0
+  } else {
+    rules.residents(district, place) - (chosen.get(place) else 0)
+  }
+}
+
 proof fn limits_every_plan(district: District, cut: Cut, plan: [Group]) {
   require rules.is_valid(district, plan)
-  claim rules.headcount(plan)
-    <= range_list(0, district.places.size).sum(place => cut.place_limit(district, place))
-      + range_list(0, district.roads.size).sum(road => cut.road_limit(district, road))
+  claim rules.headcount(plan) <= cut.total_limit(district)
 
   everyone_meets_the_cut(district, cut, plan)
   sum_le(
@@ -64,6 +75,46 @@ proof fn limits_every_plan(district: District, cut: Cut, plan: [Group]) {
   prove every road in 0..district.roads.size {
     cut.road_load(district, plan, road) <= cut.road_limit(district, road)
   }
+}
+
+// Those who start outside and aren't chosen come off both the load and the limit.
+proof fn limits_the_chosen(district: District, cut: Cut, plan: [Group], chosen: [Int]) {
+  spec places = range_list(0, district.places.size)
+
+  require rules.is_valid(district, plan)
+
+  claim rules.headcount_among(district, plan, chosen)
+    <= cut.total_limit(district)
+      - places.sum(place => cut.unchosen_outside(district, chosen, place))
+
+  everyone_meets_the_cut(district, cut, plan)
+  sent_once(plan, district.places.size)
+  limits_the_places(district, cut, plan, chosen, district.places.size)
+  prove every road in 0..district.roads.size {
+    cut.road_load(district, plan, road) <= cut.road_limit(district, road)
+  }
+}
+
+proof fn limits_the_places(district: District, cut: Cut, plan: [Group], chosen: [Int], count: Int) {
+  spec places = range_list(0, count)
+
+  require rules.is_valid(district, plan)
+
+  claim places.sum(place => min(rules.sent_from(plan, place), chosen.get(place) else 0))
+      + places.sum(place => cut.place_load(district, plan, place))
+      + places.sum(place => cut.unchosen_outside(district, chosen, place))
+    <= places.sum(place => rules.sent_from(plan, place))
+      + places.sum(place => cut.place_limit(district, place))
+
+  if count > 0 { limits_the_places(district, cut, plan, chosen, count - 1) }
+}
+
+proof fn sent_once(plan: [Group], count: Int) {
+  claim range_list(0, count).sum(place => rules.sent_from(plan, place))
+    == plan.sum(group => if Int(group.village) < count { group.people } else { 0 })
+    <= rules.headcount(plan)
+
+  if count > 0 { sent_once(plan, count - 1) }
 }
 
 proof fn everyone_meets_the_cut(district: District, cut: Cut, plan: [Group]) {
