@@ -1,9 +1,13 @@
 // Says whom the new plan leaves to the boats, and why.
 import ./cut_offs
+import ./danger_rules
 import ./districts { District }
-import ./plans { Outcome }
+import ./plans { Group, Outcome }
+import ./rules
 import ./scenario { Hour, People }
 import ./walks
+
+part proofs/boats
 
 pub type Reason = no_route | shelter_full(shelter: Size) | roads_full
 
@@ -18,15 +22,31 @@ pub data Request {
 
 // No plan may shelter more than this outcome does. That's why a shelter within reach is full.
 pub fn requests(district: District, outcome: Outcome) -> List<Request> {
+  proved require rules.keeps_every_rule(district, outcome)
+  proved require rules.no_plan_shelters_more(district, rules.headcount(outcome.sheltered))
+  require outcome.sheltered.size < 1 << 48  // A list has room for the proof's one more group.
+  claim every request in result { danger_rules.is_true_request(district, outcome, request) }
+  claim every id in 0..district.places.size {
+    result.count(request => request.village == id)
+      == if rules.stranded_from(outcome.stranded, id) > 0 { 1 } else { 0 }
+  }
+
   cut_off_hours = cut_offs.hours(district)
   on_empty_roads = walks.soonest(district, [])
   beside_plan = walks.soonest(district, outcome.sheltered)
 
   var found = List<Request>()
   for village, sheltered in outcome.sheltered_by_village(district) {
+    invariant every request in found { danger_rules.is_true_request(district, outcome, request) }
+    invariant every id in 0..district.places.size {
+      found.count(request => request.village == id)
+        == if id < village and rules.stranded_from(outcome.stranded, id) > 0 { 1 } else { 0 }
+    }
+
     place = district.places[village]
     if sheltered == place.residents { continue }
 
+    proof reachable_shelters_are_full(district, outcome.sheltered, village)
     found.push(Request {
       village,
       people: place.residents - sheltered,

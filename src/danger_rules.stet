@@ -1,7 +1,8 @@
 // Who is in most danger, and why anyone needs a boat. Only claims use these definitions, and they
 // share no code with the program.
+import ./boats { Reason, Request }
 import ./districts { District, Road }
-import ./plans { Group }
+import ./plans { Group, Outcome }
 import ./rules
 
 pub spec fn links(road: Road, hour: Int, one: Int, other: Int) -> Bool {
@@ -71,4 +72,79 @@ pub spec fn puts_danger_first(district: District, sheltered: [Group]) -> Bool {
     is_best_up_to(district, sheltered, rank_of(district, village, true))
       and is_best_up_to(district, sheltered, rank_of(district, village, false))
   }
+}
+
+// The walker's route is safe, and the planned groups leave room for one more on each of its legs.
+pub spec fn fits_beside(district: District, planned: [Group], walker: Group) -> Bool {
+  rules.has_safe_route(district, walker) and every leg in walker.legs {
+    rules.traffic(planned, Int(leg.road), leg.hour) < rules.people_per_hour(district, Int(leg.road))
+  }
+}
+
+pub spec fn finds_shelter(
+  district: District,
+  planned: [Group],
+  village: Int,
+  walker: Group,
+) -> Bool {
+  Int(walker.village) == village
+    and fits_beside(district, planned, walker)
+    and rules.capacity(district, rules.position(walker, walker.legs.size)) > 0
+}
+
+pub spec fn has_way_out(district: District, planned: [Group], village: Int) -> Bool {
+  any walker: Group { finds_shelter(district, planned, village, walker) }
+}
+
+pub spec fn name(district: District, place: Int) -> Text {
+  district.places.get(place)?.name else ""
+}
+
+// When the walker arrives, and the name of that place.
+pub spec fn ending(district: District, walker: Group) -> (Int, Text) {
+  (
+    rules.ready_at(district, walker, walker.legs.size),
+    name(district, rules.position(walker, walker.legs.size)),
+  )
+}
+
+pub spec fn is_first_shelter(
+  district: District,
+  planned: [Group],
+  village: Int,
+  shelter: Int,
+) -> Bool {
+  any walker: Group {
+    finds_shelter(district, planned, village, walker)
+      and rules.position(walker, walker.legs.size) == shelter
+      and every other: Group {
+        if finds_shelter(district, planned, village, other) {
+          ending(district, walker) <= ending(district, other)
+        }
+      }
+  }
+}
+
+pub spec fn is_true_reason(
+  district: District,
+  planned: [Group],
+  village: Int,
+  reason: Reason,
+) -> Bool {
+  match reason {
+    :no_route => not has_way_out(district, [], village)
+    :shelter_full(shelter) => is_first_shelter(district, planned, village, shelter)
+      and rules.sent_to(planned, shelter) == rules.capacity(district, shelter)
+    :roads_full =>
+      has_way_out(district, [], village) and not has_way_out(district, planned, village)
+  }
+}
+
+pub spec fn is_true_request(district: District, outcome: Outcome, request: Request) -> Bool {
+  village = request.village
+  others = rules.residents(district, village) - vulnerable(district, village)
+  request.people == rules.stranded_from(outcome.stranded, village)
+    and request.vulnerable == request.people - min(request.people, others)
+    and request.cut_off_at == cut_off_hour(district, village)
+    and is_true_reason(district, outcome.sheltered, village, request.reason)
 }

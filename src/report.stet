@@ -31,6 +31,7 @@ pub fn comparison(
 ) -> Text {
   proved require rules.keeps_every_rule(district, old_outcome)
   proved require rules.keeps_every_rule(district, new_outcome)
+  proved require rules.no_plan_shelters_more(district, rules.headcount(new_outcome.sheltered))
   proved require rules.headcount(new_outcome.sheltered) >= rules.headcount(old_outcome.sheltered)
 
   title = "Plans for {district.population().with_noun("person", "people")}"
@@ -41,7 +42,7 @@ pub fn comparison(
     closings(district),
     cut_off_villages(district, old_outcome, new_outcome),
     old_plan(district, violation, old_outcome),
-    new_plan(district, new_outcome),
+    new_plan(district, new_outcome, boats.requests(district, new_outcome)),
   ].join("\n")
 }
 
@@ -107,9 +108,9 @@ fn old_plan(district: District, violation: Violation?, outcome: Outcome) -> Text
     + details(district, outcome, stranded_people(district, outcome))
 }
 
-fn new_plan(district: District, outcome: Outcome) -> Text {
+fn new_plan(district: District, outcome: Outcome, requests: [boats.Request]) -> Text {
   "NEW PLAN: departures spread across roads and hours\n\n"
-    + details(district, outcome, boat_requests(district, outcome))
+    + details(district, outcome, boat_requests(district, requests))
 }
 
 fn details(district: District, outcome: Outcome, boat_list: Text) -> Text {
@@ -193,9 +194,8 @@ fn stranded_people(district: District, outcome: Outcome) -> Text {
   section("Villages that need boats", columns, rows)
 }
 
-fn boat_requests(district: District, outcome: Outcome) -> Text {
-  by_danger = boats.requests(district, outcome)
-    .sorted_by(request => (request.cut_off_at is none, request.cut_off_at else 0))
+fn boat_requests(district: District, requests: [boats.Request]) -> Text {
+  by_danger = requests.sorted_by(request => (request.cut_off_at is none, request.cut_off_at else 0))
   rows: List<Row> = by_danger.map(request => {
     village = district.places[request.village]
     people = "{request.people.with_commas()} of {village.residents.with_commas()}"
