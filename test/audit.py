@@ -1,11 +1,13 @@
 #!/usr/bin/env python3
 """Runs the built command on generated districts, and checks the rules against what it prints."""
+import heapq
 import json
+import math
 import os
 import random
 import re
 import subprocess
-from collections import Counter
+from collections import Counter, defaultdict
 from fractions import Fraction
 
 
@@ -75,7 +77,7 @@ def number(cell):
 
 
 def walk(scenario, departures):
-    """Follows the printed directions. Returns who arrives where and when, and who is stranded where."""
+    """Follows the printed directions. Returns who arrives where and when, who is stranded where, and the traffic."""
     roads = {road["name"]: road for road in scenario["roads"]}
     last_hour = scenario["forecast"][-1]["hour"]
     traffic, arrived, stranded = Counter(), Counter(), Counter()
@@ -101,7 +103,7 @@ def walk(scenario, departures):
             stranded[village, place] += people
         else:
             arrived[village, place, hour] += people
-    return arrived, stranded
+    return arrived, stranded, traffic
 
 
 def audit_plan(scenario, text, boats):
@@ -109,7 +111,7 @@ def audit_plan(scenario, text, boats):
 
     Each of `boats` is a village, a count of its people and the place where they wait.
     """
-    arrived, stranded = walk(scenario, table(text, "Departures"))
+    arrived, stranded, _ = walk(scenario, table(text, "Departures"))
 
     listed, occupants, counted = Counter(), Counter(), Counter()
     capacities = {shelter["name"]: shelter["capacity"] for shelter in scenario["shelters"]}
@@ -138,11 +140,95 @@ def audit_closings(scenario, report):
     assert table(report, "Roads that close") == sorted(closings, key=lambda row: row[0]), "the closings are wrong"
 
 
-def audit(seed, side, last_hour, river):
+def usable_map(scenario):
+    """The shelters that hold anyone, and each place's roads that carry anyone, with their closing hours."""
+    exits = defaultdict(list)
+    for road in scenario["roads"]:
+        flooded_at = flood_time(scenario["forecast"], road)
+        closing = math.inf if flooded_at is None else int(flooded_at)
+        if road["people_per_hour"] > 0:
+            exits[road["from"]].append((road["to"], road, closing))
+            exits[road["to"]].append((road["from"], road, closing))
+    return {shelter["name"]: shelter["capacity"] for shelter in scenario["shelters"] if shelter["capacity"]}, exits
+
+
+def cut_off_hours(shelters, exits):
+    """The hour at which each place's longest-lasting chain to a shelter breaks, which may be infinity."""
+    hours, pending = defaultdict(int, dict.fromkeys(shelters, math.inf)), list(shelters)
+    for place in pending:
+        for to, _, closing in exits[place]:
+            if min(hours[place], closing) > hours[to]:
+                hours[to] = min(hours[place], closing)
+                pending.append(to)
+    return hours
+
+
+def first_shelter(village, shelters, exits, last_hour, traffic):
+    """The shelter that one more person could reach soonest, or None."""
+    queue, seen = [(0, village)], set()
+    while queue:
+        hour, place = heapq.heappop(queue)
+        if place in shelters:
+            return place
+        if place in seen:
+            continue
+
+        seen.add(place)
+        for to, road, closing in exits[place]:
+            for start in range(hour, min(closing, last_hour) - road["hours"] + 1):
+                if traffic[road["name"], start] < road["people_per_hour"]:
+                    heapq.heappush(queue, (start + road["hours"], to))
+                    break
+    return None
+
+
+def count_arrivals(text, column):
+    counts = Counter()
+    for row in table(text, "Arrivals"):
+        counts[row[column]] += row[2]
+    return counts
+
+
+def audit_danger(scenario, old_text, new_text):
+    """Works out the cut-off villages and the new plan's boats again."""
+    shelters, exits = usable_map(scenario)
+    hours, last_hour = cut_off_hours(shelters, exits), scenario["forecast"][-1]["hour"]
+    by_old, by_new = count_arrivals(old_text, column=3), count_arrivals(new_text, column=3)
+    occupants = count_arrivals(new_text, column=0)
+    _, _, traffic = walk(scenario, table(new_text, "Departures"))
+
+    cut_off, boats = [], []
+    for village in sorted(scenario["villages"], key=lambda village: hours[village["name"]]):
+        name, people, hour = village["name"], village["people"], hours[village["name"]]
+        if people > 0 and hour <= last_hour:
+            cut_off.append([hour, name, people, by_old[name], by_new[name]])
+        if by_new[name] == people:
+            continue
+
+        if not first_shelter(name, shelters, exits, last_hour, Counter()):
+            why = "no route in time"
+        elif shelter := first_shelter(name, shelters, exits, last_hour, traffic):
+            assert occupants[shelter] == shelters[shelter], f"{shelter} has room for someone from {name}"
+            why = f"{shelter} is full"
+        else:
+            why = "the roads are full"
+        left, vulnerable = f"{people - by_new[name]:,} of {people:,}", max(village["vulnerable"] - by_new[name], 0)
+        boats.append([name, left, vulnerable, f"hour {hour}" if hour <= last_hour else "no", why])
+
+    assert table(old_text, f"Villages cut off by hour {last_hour}") == cut_off, "the cut-off villages are wrong"
+    assert table(new_text, "Villages that need boats") == boats, "the new plan's boats are wrong"
+
+
+def audit(seed, side, last_hour, river, room_percent=100):
     """Returns whether the old plan shelters anyone and is valid as written."""
     print(f"seed {seed}, {side * side} places, {last_hour} hours, {river.__name__}")
     rng = random.Random(seed)
     scenario = generate(rng, side, river(rng, last_hour))
+    for village in scenario["villages"]:
+        village["vulnerable"] = rng.choice([0, village["people"], rng.randint(0, village["people"])])
+    for shelter in scenario["shelters"]:
+        shelter["capacity"] = shelter["capacity"] * room_percent // 100
+
     report = subprocess.check_output([os.environ["PROGRAM"]], input=json.dumps(scenario), text=True)
     audit_closings(scenario, report)
     old_text, new_text = report.split("NEW PLAN")
@@ -158,3 +244,4 @@ for river in [steady_river, uneven_river]:
     verdicts = {audit(seed, side=2 + seed % 4, last_hour=1 + seed % 23, river=river) for seed in range(100)}
     assert verdicts == {True, False}, "the districts should have both valid and invalid old plans"
 audit(seed=0, side=30, last_hour=72, river=steady_river)
+audit(seed=1, side=30, last_hour=72, river=steady_river, room_percent=30)
