@@ -48,9 +48,9 @@ pub fn Problem.solve(self) -> Solution {
   }
 
   var edge_flows = @flow_by_rank()
-  zones = @zones(edge_flows)
-  for edges in @free_edges(zones) { @reroute(edges, edit edge_flows) }
-  Solution { edge_flows, zones }
+  residual = @residual(edge_flows)
+  for _, edges in @edges_by_component(residual) { @reroute(edges, edit edge_flows) }
+  Solution { edge_flows, zones: @zones(residual) }
 }
 
 // A maximum flow in which a later rank costs more, and nothing else costs anything.
@@ -63,20 +63,34 @@ fn Problem.flow_by_rank(self) -> List<u32> {
   @cheapest_flow(costs)
 }
 
-fn Problem.zones(self, edge_flows: [u32]) -> List<Size> {
+// In the residual graph, each rank has a source of its own.
+fn Problem.source_of(self, rank: Size) -> Int { @node_count + rank }
+
+fn Problem.edges_from_ranks(self) -> List<(Int, Int)> {
+  var edges = copy @edges
+  for rank, supplies in @supplies {
+    for edge in supplies { edges[edge].0 = @source_of(rank) }
+  }
+
+  edges
+}
+
+// Has an edge wherever more could be sent, or some could be sent back.
+fn Problem.residual(self, edge_flows: [u32]) -> graph.Graph {
   var with_room = List<(Int, Int)>()
-  for edge, (from, to) in @edges {
-    if from == source { continue }
+  for edge, (from, to) in @edges_from_ranks() {
     if edge_flows[edge] < @capacities[edge] { with_room.push((from, to)) }
     if edge_flows[edge] > 0 { with_room.push((to, from)) }
   }
 
-  residual = graph.Graph.from_edges(@node_count, with_room) else panic("the network fits")
-  var zones = List<Size>.filled(@node_count, @supplies.size)
-  var is_reached = List.filled(@node_count, false)
-  for rank, edges in @supplies {
-    unsent = edges.filter(edge => edge_flows[edge] < @capacities[edge]).map(edge => @edges[edge].1)
-    for node in residual.mark_reached(edit is_reached, unsent, (_, _) => true) {
+  graph.Graph.from_edges(@node_count + @supplies.size, with_room) else panic("the network fits")
+}
+
+fn Problem.zones(self, residual: graph.Graph) -> List<Size> {
+  var zones = List<Size>.filled(residual.node_count, @supplies.size)
+  var is_reached = List.filled(residual.node_count, false)
+  for rank in 0..@supplies.size {
+    for node in residual.mark_reached(edit is_reached, [@source_of(rank)], (_, _) => true) {
       zones[node] = rank
     }
   }
@@ -84,43 +98,39 @@ fn Problem.zones(self, edge_flows: [u32]) -> List<Size> {
   zones
 }
 
-// For each zone, the edges within it, including the supplies of its own rank. Every flow that
-// serves the ranks as well has the same amount on all other edges. So each zone can be rerouted by
-// itself, which is up to four times as fast as rerouting them together.
-fn Problem.free_edges(self, zones: [Size]) -> List<List<Size>> {
-  var by_zone = List.filled(@supplies.size + 1, List<Size>())
-  for rank, edges in @supplies {
-    by_zone[rank] = edges.filter(edge => zones[@edges[edge].1] == rank)
+// Flows that send as much of each rank differ only by cycles in the residual graph. So each of its
+// components can be rerouted by itself, which is several times as fast as all of them together.
+fn Problem.edges_by_component(self, residual: graph.Graph) -> Map<u32, List<Size>> {
+  labels = residual.strongly_connected_components().labels
+  var components = Map<u32, List<Size>>()
+  for edge, (from, to) in @edges_from_ranks() {
+    if labels[from] == labels[to] { components.get_or_insert(labels[from], []).push(edge) }
   }
 
-  for edge, (from, to) in @edges {
-    if from != source and zones[from] == zones[to] { by_zone[zones[from]].push(edge) }
-  }
-
-  by_zone
+  components
 }
 
 // Makes the flow on these edges as cheap as it can be, without changing any node's net outflow.
 fn Problem.reroute(self, edges: [Size], edit edge_flows: List<u32>) {
-  var zone = Problem { node_count: 2 }, numbers = Map<Int, Int>(), outflows = Map<Int, Int>()
+  var part = Problem { node_count: 2 }, numbers = Map<Int, Int>(), outflows = Map<Int, Int>()
   for edge in edges {
     from = numbers.get_or_insert(@edges[edge].0, 2 + numbers.size)
     to = numbers.get_or_insert(@edges[edge].1, 2 + numbers.size)
-    zone.add_edge(from, to, @capacities[edge], @costs[edge])
+    part.add_edge(from, to, @capacities[edge], @costs[edge])
     if edge_flows[edge] > 0 {
       outflows.get_or_insert(from, 0) += edge_flows[edge]
       outflows.get_or_insert(to, 0) -= edge_flows[edge]
     }
   }
 
-  zone.node_count += numbers.size
+  part.node_count += numbers.size
   for node in outflows.keys().sorted() {
     outflow = outflows[node]
-    if outflow > 0 { zone.add_edge(source, node, outflow) }
-    if outflow < 0 { zone.add_edge(node, sink, -outflow) }
+    if outflow > 0 { part.add_edge(source, node, outflow) }
+    if outflow < 0 { part.add_edge(node, sink, -outflow) }
   }
 
-  cheapest = zone.cheapest_flow(zone.costs)
+  cheapest = part.cheapest_flow(part.costs)
   for at, edge in edges { edge_flows[edge] = cheapest[at] }
 }
 
