@@ -198,6 +198,19 @@ test "the largest population fits" {
   expect best_outcome(district).sheltered_count() == most
 }
 
+test "the largest population is ranked too, when there's one place too few" {
+  most = 4_294_967_295
+  places: List<Place> = [
+    Place { name: "A", is_village: true, residents: most - 1, vulnerable: most - 2 },
+    Place { name: "B", is_village: true, residents: 1 },
+    Place { name: "School", capacity: most - 1 },
+  ]
+  var district = District { places, roads: [], last_hour: 3 }
+  add_road(edit district, "Lane", ("A", "School"), 1, most)
+  add_road(edit district, "Path", ("B", "A"), 1, most, closes_at: 1)
+  expect best_outcome(district).sheltered_by_village(district) == [most - 2, 1, 0]
+}
+
 test "an empty district has an empty plan, and one too large for the solver is refused" {
   expect best_outcome(District { places: [], roads: [], last_hour: 0 }) == Outcome {}
 
