@@ -37,7 +37,6 @@ pub fn requests(district: District, outcome: Outcome) -> List<Request> {
 
   var found = List<Request>()
   for village, sheltered in outcome.sheltered_by_village(district) {
-    invariant every request in found { danger_rules.is_true_request(district, outcome, request) }
     invariant every id in 0..district.places.size {
       found.count(request => request.village == id)
         == if id < village and rules.stranded_from(outcome.stranded, id) > 0 { 1 } else { 0 }

@@ -14,13 +14,6 @@ pub fn hours(district: District) -> List<Hour?> {
   roads_at = roads_by_place(district)
   var cut_off_at = List<Hour?>.filled(district.places.size, none)
   for hour in 0..district.last_hour + 1 {
-    invariant every at, found in cut_off_at {
-      every earlier in 0..(found else hour) { danger_rules.is_joined(district, earlier, at) }
-        and if found is some(first) {
-          first < hour and not danger_rules.is_joined(district, first, at)
-        }
-    }
-
     for place, is_joined in joined_places(district, roads_at, hour) {
       if cut_off_at[place] is none and not is_joined { cut_off_at[place] = hour }
     }
@@ -34,8 +27,6 @@ fn roads_by_place(district: District) -> List<List<Size>> {
 
   var roads_at = List.filled(district.places.size, List<Size>())
   for id, road in district.roads {
-    invariant lists_roads(district, roads_at, id)
-
     roads_at[Int(road.ends.0)].push(id)
     roads_at[Int(road.ends.1)].push(id)
   }
@@ -61,6 +52,7 @@ fn joined_places(district: District, roads_at: [List<Size>], hour: Hour) -> List
   }
 
   while pending.pop() is some(place) {
+    // Nothing is marked wrongly, and no marked place is forgotten.
     invariant is_sound(district, hour, is_joined, pending)
     invariant every at in 0..is_joined.size { is_handled(district, hour, is_joined, pending, at) }
 

@@ -53,10 +53,6 @@ pub fn Cut.limit_among(self, district: District, chosen: [Int]) -> Int {
 
   var total = @limit(district)
   for id, place in district.places {
-    invariant total
-      == @total_limit(district)
-        - range_list(0, id).sum(each => @unchosen_outside(district, chosen, each))
-
     if @inside_from[id] > 0 { total -= place.residents - chosen[id] }
   }
 

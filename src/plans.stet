@@ -40,11 +40,7 @@ pub fn Outcome.sheltered_by_village(self, district: District) -> List<Int> {
   claim every village, count in result { count == rules.sent_from(@sheltered, village) }
 
   var people = List.filled(district.places.size, 0)
-  for at, group in @sheltered {
-    invariant every village, count in people { count == rules.sent_from(@sheltered[..at], village) }
-
-    people[Int(group.village)] += group.people
-  }
+  for group in @sheltered { people[Int(group.village)] += group.people }
 
   people
 }

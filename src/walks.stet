@@ -30,6 +30,7 @@ pub fn soonest(district: District, planned: [Group]) -> List<Arrival?> {
   traffic = validation.count_traffic(planned)
   var by_hour = List.filled(district.last_hour + 1, ByPlace())
   for hour in reverse 0..district.last_hour + 1 {
+    // The hours that are done have their final answers.
     invariant every later in hour..by_hour.size {
       are_soonest(district, planned, later, by_hour[later])
     }

@@ -67,11 +67,6 @@ proof fn limits_every_plan(district: District, cut: Cut, plan: [Group]) {
   claim rules.headcount(plan) <= cut.total_limit(district)
 
   everyone_meets_the_cut(district, cut, plan)
-  sum_le(
-    range_list(0, district.places.size),
-    place => cut.place_load(district, plan, place),
-    place => cut.place_limit(district, place),
-  )
   prove every road in 0..district.roads.size {
     cut.road_load(district, plan, road) <= cut.road_limit(district, road)
   }

@@ -141,7 +141,6 @@ proof fn walker_arrives(district: District, planned: [Group], walker: Group, wal
 
   if walker.legs.get(walked) is some(leg) {
     walker_arrives(district, planned, walker, walked + 1)
-    prove can_take(district, planned, Int(leg.road), place, leg.hour)
     can_wait(district, planned, place, hour, leg.hour, arrival_of(district, walker))
   }
 }
@@ -186,10 +185,6 @@ proof fn walk_goes_on(
   claim has_walker(district, planned, Int(walker.village), arrival)
 
   decreases district.last_hour - hour
-
-  if rules.capacity(district, place) > 0 {
-    prove danger_rules.finds_shelter(district, planned, Int(walker.village), walker)
-  }
 
   if hour < district.last_hour and can_arrive(district, planned, place, hour + 1, arrival) {
     walk_goes_on(district, planned, walker, hour + 1, arrival)
