@@ -7,6 +7,10 @@ sends everyone to the nearest shelter. This command calls it and keeps its closi
 departures across roads and hours to shelter as many people as possible. It replays both plans, and lists each
 one's departures, arrivals and villages that need boats.
 
+When room or roads are short, villages that the water will cut off go first, and the vulnerable before the others.
+NOTES.md has the exact order. The report lists the cut-off villages, and says why the new plan leaves anyone to the
+boats: there's no route in time, a shelter is full, or the roads are.
+
 ## Running it
 
 Build it with `stet release -o out/shelters`, which needs Python 3.11 or later and a C compiler. Keep the
@@ -23,8 +27,9 @@ The whole report for that made-up district is in [examples/jamuna.txt](examples/
 command reads standard input. It exits with 0 after a report, even if boats are needed, 1 for a mistake in the
 scenario, 2 for a wrong argument or an unreadable file, 3 if output was lost, and 4 if the Python module failed.
 
-With a 72-hour forecast, 225 places take about 2 seconds, and 900 places with 800,000 people about 15.
-Time and memory grow with the last hour: 225 places and 9,999 hours take about 20 seconds and 550 MB.
+With a 72-hour forecast and too little room, 225 places take about a second, 900 places with 800,000 people up to
+about 25, and 2,025 places about 40. Time and memory grow with the last hour: 225 places and 9,999 hours take
+about 1 GB and 15 seconds, or 40 with too little room.
 
 ## A scenario
 
@@ -47,9 +52,10 @@ Time and memory grow with the last hour: 225 places and 9,999 hours take about 2
 
 **Proved.** src/scenario_rules.stet and src/rules.stet have the exact words.
 - Once its JSON is decoded, a scenario passes the reader exactly when its forecast runs forward from hour 0, its
-  names are unique, each road joins two listed places, and it has under 2^32 people.
-- The district that's planned and reported has just the scenario's places, people, capacities and roads, and the
-  closing hour that Python gave for each road's level.
+  names are unique, each road joins two listed places, it has under 2^32 people, and no village has more
+  vulnerable people than people.
+- The district that's planned and reported has just the scenario's places, people, vulnerable people, capacities
+  and roads, and the closing hour that Python gave for each road's level.
 - Python is asked for routes on just those villages, shelters and roads, with those closing hours.
 - The old plan sends all of each village that Python gave a route, along that route, at hour 0 and without a stop.
   It's judged valid as written exactly when it keeps the rules.
@@ -61,6 +67,11 @@ Time and memory grow with the last hour: 225 places and 9,999 hours take about 2
 - In any plan's replay, people keep to a route that's planned for their village, and fall behind only while their
   next road is full. Those who are sent need a boat only if their shelter ends up full, or their next road has no
   room in any hour that's left to walk it.
+- A village's cut-off hour is the first at which no chain of open roads joins it to a shelter.
+- The new plan asks for boats once for each village where it leaves anyone, with the right numbers of people and of
+  vulnerable people, and the right cut-off hour.
+- Each reason for those boats is true. A shelter that's called full is full, and is the one that one more person
+  could reach soonest, or on a tie the first by name.
 - The planner refuses a district only if it's over the size that NOTES.md gives.
 - A run that succeeds has printed the whole report.
 
@@ -70,13 +81,16 @@ Time and memory grow with the last hour: 225 places and 9,999 hours take about 2
 - Each of Python's routes is for a listed village. If anyone lives there, it joins up and ends at a shelter.
 - No valid plan at all shelters more people than the new one. That includes a valid old plan, and the replay of
   an invalid one.
+- Nobody loses a place to someone of a later rank. For each rank that anyone has, no valid plan shelters more people
+  of that rank and the earlier ones together.
 
 **Only tested.** The first four are compared with slow models on generated cases.
 - That Python closes no road too early, on long forecasts that rise, fall and stay level.
 - That Python chooses the nearest shelter, ties included.
-- That among the plans that shelter the most, the new one costs the least in waiting and walking (see NOTES.md).
+- That among the plans that serve each rank as well, the new one costs the least in waiting and walking.
 - Who goes first in a replay's queue for a road or a shelter.
 - Decoding the JSON, which includes giving each name its standard spelling.
 - That a run ends and passes the checks above, and which code it exits with.
-- That the printed report says what the replays found. The proofs stop where those are handed to the code that
-  writes it. test/audit.py checks the closing hours and the rules again from the text.
+- That the printed report says what was found, in the right order. The proofs stop where the replays, cut-off hours
+  and boats are handed to the code that writes it. test/audit.py checks those, the closing hours and the rules for
+  roads and shelters again from the text.
