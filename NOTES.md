@@ -1,9 +1,11 @@
 # Notes
 
 ## Open questions
-- **May a route lead through a shelter of capacity 0?** Such shelters are ignored in cut-off hours and in the reasons
-  for boats. That's read as "nobody can end there", since plans may pass through one. If its roads were ignored
-  too, a village could be called cut off at hour 0 while its people walk to safety.
+- **Should anyone be left to the boats for the sake of the margin?** The ticket asks the new plan to keep the margin,
+  but some people can only be sheltered by a step that misses it. Leaving them would break rules 6 and 9, which the
+  ticket doesn't lift. So they're still sent, and their steps are marked tight.
+- **If the margin has to be missed, does it matter by how much?** The new plan takes the fewest tight steps, and one
+  that misses by an hour counts the same as one that misses by three.
 
 ## Rules that must always hold
 1. Nobody is on a road after it closes, and no road stays open after the river reaches it.
@@ -18,6 +20,8 @@
 9. Nobody loses a place to someone of a later rank. For every rank, no valid plan shelters more people of that
    rank and the earlier ones together than the new plan does.
 10. Each reason for a boat is true, and a shelter that's called full is full.
+11. A step is marked tight exactly when it misses the margin.
+12. With no margin, or a margin of 0, no step is tight, and ranks and costs alone choose the new plan.
 
 ## Other rules
 - legacy/flood_routes.py, which was written as a stand-in, is accepted as the planners' older module.
@@ -29,6 +33,7 @@
 - People may step off a road at the very hour that it closes. A closed road stays closed if the river falls.
 - Nobody walks after the forecast's last reading, even on a road that would stay dry.
 - Only roads flood. People may wait at any place, and may pass a shelter or wait outside it without taking up its room.
+  A route may lead through a shelter of capacity 0, and can't end there.
 - A village is cut off at the first hour, up to and including the forecast's last, when no chain of open roads,
   however long, joins it to a shelter. For this, a road is closed from its closing hour on. Here and in the reasons
   for boats, roads that carry nobody and shelters of capacity 0 don't count.
@@ -37,8 +42,13 @@
 - People rank in this order: the vulnerable of cut-off villages, with a rank for each cut-off hour, earliest first;
   the others of those villages, likewise; the vulnerable of all other villages; everyone else. The new plan
   shelters as many as it can of each rank in turn. Villages of one rank aren't promised equal shares.
-- Among such plans, the new one keeps down the hours spent outside a shelter. An hour in a village counts 2, one
-  at the roadside 3, and one of walking 4.
+- A step misses the margin if it ends less than `margin_hours` before its road closes. Roads that aren't listed as
+  closing need no margin, and nor does the forecast's end. In both plans' departures, such a step ends in " (tight)".
+  Closing hours, cut-off hours, ranks, reasons for boats and the old plan all go by the hours when roads really close.
+- Among the plans that serve each rank best, the new one takes the fewest tight steps, counting each once for each
+  person who takes it. So it keeps the margin whenever one of those plans does, however far people then walk or wait.
+- Among the plans that are still tied, the new one keeps down the hours spent outside a shelter. An hour in a village
+  counts 2, one at the roadside 3, and one of walking 4.
 - In the new plan, whoever needs a boat stays at home. The reason is the first of these that fits:
   - "no route in time": even on empty roads, nobody from there could walk to a shelter.
   - "School is full": one more person could, with every planned journey unchanged. It names the shelter that they
