@@ -22,7 +22,12 @@ pub data Road {
   closes_at: Hour?,  // This is none if the road stays dry for the whole forecast.
 }
 
-pub data District { places: List<Place>, roads: List<Road>, last_hour: Hour }
+pub data District {
+  places: List<Place>,
+  roads: List<Road>,
+  last_hour: Hour,
+  margin_hours: Hour = 0,
+}
 
 // The scenario has to come from `scenario.parse`, which checks its names and its numbers.
 pub fn District.new(given: Scenario, closing_hours: [Hour?]) -> District {
@@ -39,7 +44,13 @@ pub fn District.new(given: Scenario, closing_hours: [Hour?]) -> District {
     + given.shelters.map(shelter => Place { name: shelter.name, capacity: shelter.capacity })
     + given.junctions.map(name => Place { name })
 
-  var district = District { places, roads: [], last_hour: given.last_hour() }
+  var district = District {
+    places,
+    roads: [],
+    last_hour: given.last_hour(),
+    margin_hours: given.margin_hours,
+  }
+
   var ids = Map<Text, PlaceId>()
   for id: PlaceId, place in district.places {
     invariant every name, known in ids { district.places.get(Int(known))?.name == name }

@@ -46,6 +46,7 @@ pub data Road {
 
 pub data Scenario {
   forecast: List<Reading>,
+  margin_hours: Hour = 0,  // how long before a road closes people should be off it
   villages: List<Village>,
   shelters: List<Shelter>,
   junctions: List<Name> = [],

@@ -44,6 +44,22 @@ test "a village's vulnerable are a whole number of its people, and none if left 
   }
 }
 
+fn parse_margin(margin: Str) -> Scenario {
+  parse_with(`"forecast"`, `"margin_hours": ` + margin + `, "forecast"`)
+}
+
+test "the margin is a whole number of hours up to 65,535, and 0 if left out" {
+  expect parse(lane) == parse_margin("0")
+
+  hours = each(0, 1, 65_535)
+  expect districts.District(parse_margin("{hours}"), [none]).margin_hours == hours
+}
+
+test "any other margin is refused by name" {
+  margin = each("-1", "0.5", "65536", "1e30", "null", "true", `"1"`, "[1]")
+  expect parse_margin(margin) fails json.Error { path: "margin_hours", .. }
+}
+
 // Some Bangla keyboards type the ড় of পাড়া as one character, and others as ড and a dot.
 const para_as_one = "পা\u{9dc}া"
 const para_with_dot = "পা\u{9a1}\u{9bc}া"

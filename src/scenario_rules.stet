@@ -115,6 +115,7 @@ pub spec fn is_district_of(district: District, given: Scenario) -> Bool {
     and district.roads.size == given.roads.size
     and every at, road in given.roads { is_road(district, at, road) }
     and district.last_hour == last_hour(given)
+    and district.margin_hours == given.margin_hours
 }
 
 pub spec fn has_closing_hours(district: District, closings: [Hour?]) -> Bool {
