@@ -83,6 +83,12 @@ pub fn District.open_until(self, road: Road) -> Hour {
   min(road.closes_at else @last_hour, @last_hour)
 }
 
+// Returns none unless the road closes by the end of the forecast.
+pub fn District.listed_closing(self, road: Road) -> Hour? {
+  hour = try road.closes_at
+  if hour <= @last_hour { hour } else { none }
+}
+
 // Returns none if the road doesn't touch this place.
 pub fn Road.other_end(self, place: PlaceId) -> PlaceId? {
   if place == @ends.0 { @ends.1 } else if place == @ends.1 { @ends.0 } else { none }

@@ -8,6 +8,14 @@ pub data Leg { hour: Size, road: RoadId, to: PlaceId }
 
 pub fn Leg.end_hour(self, district: District) -> Int { @hour + district.roads[@road].hours }
 
+pub fn Leg.is_tight(self, district: District) -> Bool {
+  claim result == rules.misses_margin(district, self)
+  claim if district.margin_hours == 0 and rules.is_dry(district, self) { not result }
+
+  closing = district.listed_closing(district.roads[@road]) else return false
+  @end_hour(district) > closing - district.margin_hours
+}
+
 // People of one village who leave together and take the same route.
 pub data Group { village: PlaceId, people: People, legs: List<Leg> }
 

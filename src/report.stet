@@ -4,7 +4,7 @@ import unicode { Align }
 import ./boats
 import ./cut_offs
 import ./districts { District, PlaceId }
-import ./plans { Group, Outcome }
+import ./plans { Group, Leg, Outcome }
 import ./rules
 import ./validation { Violation }
 
@@ -65,9 +65,7 @@ fn arrival_hour(district: District, sheltered: Group) -> Int {
 fn closings(district: District) -> Text {
   var rows = List<Row>()
   for road in district.roads.sorted_by(road => district.open_until(road)) {
-    if road.closes_at is some(hour) and hour <= district.last_hour {
-      rows.push(["{hour}", road.name])
-    }
+    if district.listed_closing(road) is some(hour) { rows.push(["{hour}", road.name]) }
   }
 
   section("Roads that close by hour {district.last_hour}", [right("Hour"), left("Road")], rows)
@@ -141,10 +139,19 @@ fn route(district: District, group: Group) -> Text {
       steps.push("wait until hour {leg.hour}")
     }
 
-    steps.push("{district.roads[leg.road].name} to {district.places[leg.to].name}")
+    steps.push(step(district, leg))
   }
 
   steps.join(", ")
+}
+
+fn step(district: District, leg: Leg) -> Text {
+  claim result
+    == "{district.roads[leg.road].name} to {district.places[leg.to].name}"
+      + if rules.misses_margin(district, leg) { " (tight)" } else { "" }
+
+  way = "{district.roads[leg.road].name} to {district.places[leg.to].name}"
+  if leg.is_tight(district) { way + " (tight)" } else { way }
 }
 
 fn arrivals(district: District, outcome: Outcome) -> Text {

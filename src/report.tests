@@ -1,5 +1,6 @@
 import ./replay
 import ./samples { fork, to_school }
+import ./scenario
 
 test "roads are listed in the order that they close" {
   var district = fork()
@@ -79,6 +80,29 @@ test "a replay's departures, waits, arrivals and boats are all listed" {
       South     10 of 80  School      the shelter is full
 
     """
+}
+
+test "each step that misses the margin is marked, even for people who are stranded" {
+  district = District { ..fork(), margin_hours: 1 }
+  outcome = replay.run(district, [to_school("North", 100, 1, 2), to_school("South", 70, 0, 3)])
+  expect departures(district, outcome) == """
+    Departures
+      Village  Hour  People  Route
+      North       1      60  North Lane to Bazar (tight), Dyke to School
+      North       1      30  North Lane to Bazar (tight), wait until hour 4, Dyke to School (tight)
+      North       1      10  North Lane to Bazar (tight), wait until hour 4, Dyke to School (tight), stranded
+      South       0      60  South Lane to Bazar, wait until hour 3, Dyke to School
+      South       0      10  South Lane to Bazar, wait until hour 4, Dyke to School (tight), stranded
+
+    """
+}
+
+test "only a road that's listed as closing needs a margin" {
+  var district = District { ..fork(), margin_hours: 65_535 }
+  closings: List<scenario.Hour?> = [8, 9, none]
+  district.roads[2].closes_at = each(closings)
+  mark = if district.roads[2].closes_at == 8 { " (tight)" } else { "" }
+  expect route(district, to_school("South", 1, 5, 6)) == "South Lane to Bazar, Dyke to School{mark}"
 }
 
 test "a name can't send control codes to the terminal" {

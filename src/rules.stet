@@ -30,6 +30,14 @@ pub spec fn is_dry(district: District, leg: Leg) -> Bool {
     and if road.closes_at is some(closing) { leg.hour + road.hours <= closing }
 }
 
+// The road closes within the forecast, and the group has less than the margin in hand as it steps
+// off. A valid plan may do this.
+pub spec fn misses_margin(district: District, leg: Leg) -> Bool {
+  road = district.roads.get(Int(leg.road)) else return false
+  closing = road.closes_at else return false
+  closing <= district.last_hour and closing - (leg.hour + road.hours) < district.margin_hours
+}
+
 pub spec fn has_safe_route(district: District, group: Group) -> Bool {
   every at, leg in group.legs { is_walkable(district, group, at) and is_dry(district, leg) }
 }

@@ -89,7 +89,7 @@ def walk(scenario, departures):
                 hour = int(step.split()[-1])
                 continue
 
-            name, to = step.split(" to ")
+            name, to = step.removesuffix(" (tight)").split(" to ")
             road = roads[name]
             assert {place, to} == {road["from"], road["to"]}, directions
             traffic[name, hour] += people
@@ -98,6 +98,8 @@ def walk(scenario, departures):
             place, hour = to, hour + road["hours"]
             flooded_at = flood_time(scenario["forecast"], road)
             assert hour <= last_hour and (flooded_at is None or hour <= flooded_at), f"{name} is flooded"
+            is_tight = flooded_at is not None and hour + scenario.get("margin_hours", 0) > flooded_at
+            assert step.endswith(" (tight)") == is_tight, f"{name} is marked wrongly in {directions}"
 
         if directions.endswith(", stranded"):
             stranded[village, place] += people
@@ -219,15 +221,17 @@ def audit_danger(scenario, old_text, new_text):
     assert table(new_text, "Villages that need boats") == boats, "the new plan's boats are wrong"
 
 
-def audit(seed, side, last_hour, river, room_percent=100):
+def audit(seed, side, last_hour, river, room_percent=100, margin=0):
     """Returns whether the old plan shelters anyone and is valid as written."""
-    print(f"seed {seed}, {side * side} places, {last_hour} hours, {river.__name__}")
+    print(f"seed {seed}, {side * side} places, {last_hour} hours, {river.__name__}, margin {margin}")
     rng = random.Random(seed)
     scenario = generate(rng, side, river(rng, last_hour))
     for village in scenario["villages"]:
         village["vulnerable"] = rng.choice([0, village["people"], rng.randint(0, village["people"])])
     for shelter in scenario["shelters"]:
         shelter["capacity"] = shelter["capacity"] * room_percent // 100
+    if margin:
+        scenario["margin_hours"] = margin
 
     report = subprocess.check_output([os.environ["PROGRAM"]], input=json.dumps(scenario), text=True)
     audit_closings(scenario, report)
@@ -240,8 +244,9 @@ def audit(seed, side, last_hour, river, room_percent=100):
     return old[0] > 0 and "It is valid as written." in report
 
 
-for river in [steady_river, uneven_river]:
-    verdicts = {audit(seed, side=2 + seed % 4, last_hour=1 + seed % 23, river=river) for seed in range(100)}
-    assert verdicts == {True, False}, "the districts should have both valid and invalid old plans"
-audit(seed=0, side=30, last_hour=72, river=steady_river)
-audit(seed=1, side=30, last_hour=72, river=steady_river, room_percent=30)
+if __name__ == "__main__":
+    for river in [steady_river, uneven_river]:
+        verdicts = {audit(seed, side=2 + seed % 4, last_hour=1 + seed % 23, river=river) for seed in range(100)}
+        assert verdicts == {True, False}, "the districts should have both valid and invalid old plans"
+    audit(seed=0, side=30, last_hour=72, river=steady_river)
+    audit(seed=1, side=30, last_hour=72, river=steady_river, room_percent=30)

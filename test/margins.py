@@ -1,0 +1,10 @@
+#!/usr/bin/env python3
+"""Audits the built command on generated districts that have a margin."""
+import sys
+
+sys.dont_write_bytecode = True
+from audit import audit, steady_river, uneven_river
+
+for river in [steady_river, uneven_river]:
+    for seed in range(30):
+        audit(seed, side=2 + seed % 4, last_hour=1 + seed % 23, river=river, margin=1 + seed % 5)
