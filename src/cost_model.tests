@@ -1,6 +1,6 @@
-// A slow model of the new plan's choice among the plans that shelter the most. Its ranks and costs
-// come from NOTES.md, and it shares no code with the planner or the flow library.
-import ./districts { District, Place }
+// A slow model of the new plan's choice among the plans that shelter the most. Its ranks, margin
+// and costs come from NOTES.md, and it shares no code with the planner or the flow library.
+import ./districts { District, Place, Road }
 import ./plans { Group }
 
 const walking_cost = 4
@@ -38,8 +38,20 @@ fn rank(district: District, village: Int, is_vulnerable: Bool) -> Int {
   2 * hour_count + if is_vulnerable { 0 } else { 1 }
 }
 
-// This is more than all the waiting and walking in any district that's small enough for the model.
+// In any district that's small enough for the model, a tight step costs more than all the waiting
+// and walking, and a rank more than all the tight steps too.
+const tight_cost = 100_000
 const rank_cost = 1_000_000_000
+
+fn is_tight(district: District, road: Road, start_hour: Int) -> Bool {
+  road.closes_at is some(closing)
+    and closing <= district.last_hour
+    and start_hour + road.hours + district.margin_hours > closing
+}
+
+fn step_cost(district: District, road: Road, start_hour: Int) -> Int {
+  road.hours * walking_cost + if is_tight(district, road, start_hour) { tight_cost } else { 0 }
+}
 
 pub data Score { sheltered_by_rank: Map<Int, Int> = Map(), cost: Int = 0 }
 
@@ -55,11 +67,11 @@ pub fn score(district: District, groups: [Group]) -> Score {
   for group in groups {
     var place = group.village, hour = 0
     for leg in group.legs {
-      walked = district.roads[leg.road].hours
+      road = district.roads[leg.road]
       waited = leg.hour - hour
       total.cost += group.people
-        * (waited * waiting_cost(district.places[place]) + walked * walking_cost)
-      (place, hour) = (leg.to, leg.hour + walked)
+        * (waited * waiting_cost(district.places[place]) + step_cost(district, road, leg.hour))
+      (place, hour) = (leg.to, leg.hour + road.hours)
     }
   }
 
@@ -81,7 +93,7 @@ fn spot(district: District, place: Int, hour: Int) -> Int {
   2 + hour * district.places.size + place
 }
 
-fn all_steps(district: District) -> List<Step> {
+fn all_steps(district: District, may_be_tight: Bool) -> List<Step> {
   everyone = district.places.sum(place => place.residents)
   inside = district.last_hour + 1
   var steps = List<Step>()
@@ -105,9 +117,10 @@ fn all_steps(district: District) -> List<Step> {
     for road in district.roads {
       end = hour + road.hours
       if end > district.last_hour or end > (road.closes_at else end) { continue }
+      if is_tight(district, road, hour) and not may_be_tight { continue }
 
       (a, b) = (Int(road.ends.0), Int(road.ends.1))
-      cost = road.hours * walking_cost
+      cost = step_cost(district, road, hour)
       steps += pair(spot(district, a, hour), spot(district, b, end), road.people_per_hour, cost)
       steps += pair(spot(district, b, hour), spot(district, a, end), road.people_per_hour, cost)
     }
@@ -144,8 +157,8 @@ fn cheapest_way(steps: [Step], spot_count: Size) -> List<Int>? {
 
 // Shelters one person at a time, who may displace earlier ones. Each direction of a road gets its
 // whole capacity, which can only lower the cost. So a valid plan that has this score is the best.
-pub fn best_score(district: District) -> Score {
-  var steps = all_steps(district), total = Score {}
+pub fn best_score(district: District, may_be_tight: Bool = true) -> Score {
+  var steps = all_steps(district, may_be_tight), total = Score {}
   while cheapest_way(steps, spot(district, 0, district.last_hour + 2)) is some(way) {
     for at in way {
       if steps[at].from == start {

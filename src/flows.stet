@@ -1,5 +1,5 @@
 // Finds how many people should take each road in each hour, as a maximum flow that serves the
-// ranks in order, and then costs the least.
+// ranks in order, then takes the fewest tight steps, and then costs the least.
 //
 // The network has a node for each place at each hour. A road joins its ends at the hours when it
 // can still be walked, and waiting joins a place to itself an hour later. People enter at their
@@ -92,9 +92,15 @@ fn Network.add_roads(edit self, hour: Size) {
 
     cost = road.hours * walking_hour_cost
     for (from, to) in [road.ends, (road.ends.1, road.ends.0)] {
-      action = Action.walk(Leg { hour, road: id, to })
-      @moves.push((@problem.edges.size, Move { hour, place: from, action }))
-      @problem.add_edge(@node(from, hour), @node(to, arrival), road.people_per_hour, cost)
+      leg = Leg { hour, road: id, to }
+      @moves.push((@problem.edges.size, Move { hour, place: from, action: :walk(leg) }))
+      @problem.add_edge(
+        @node(from, hour),
+        @node(to, arrival),
+        road.people_per_hour,
+        cost,
+        is_risky: leg.is_tight(district),
+      )
     }
   }
 }

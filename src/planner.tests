@@ -84,6 +84,66 @@ test "each rank gets what a slow model gives it, and no such plan costs less" (s
   }
 }
 
+fn districts_with_margin(seed: u64) -> List<District> {
+  small = random_district(seed, last_hour: Int(seed % 9))
+  [small, crowded_district(seed), contested_district(seed)].map(district => District {
+    ..district,
+    margin_hours: 1 + Int(seed % 5),
+  })
+}
+
+test "ranks come first, then the fewest tight steps, and then costs, as in a slow model" (
+  seed: u64,
+) {
+  for district in districts_with_margin(seed) {
+    expect cost_model.score(district, best_outcome(district).sheltered)
+      == cost_model.best_score(district)
+  }
+}
+
+test "a margin costs no rank a place, and is kept whenever that allows" (seed: u64) {
+  for district in districts_with_margin(seed) {
+    sheltered = best_outcome(district).sheltered
+    score = cost_model.score(district, sheltered)
+    without_margin = best_outcome(District { ..district, margin_hours: 0 }).sheltered
+    expect score.sheltered_by_rank == cost_model.score(district, without_margin).sheltered_by_rank
+
+    within_margin = cost_model.best_score(district, may_be_tight: false)
+    if within_margin.sheltered_by_rank == score.sheltered_by_rank {
+      expect sheltered.all(group => not group.legs.any(leg => leg.is_tight(district)))
+      expect score == within_margin
+    }
+  }
+}
+
+test "only those who would otherwise need a boat miss the margin" {
+  var district = District { ..fork(), roads: [], margin_hours: 1 }
+  add_road(edit district, "Lane", ("North", "School"), 1, 40, closes_at: 2)
+  add_road(edit district, "Dyke", ("North", "School"), 8, 50)
+  expect best_outcome(district).sheltered == [
+    samples.group(district, "North", 40, [(0, "Lane", "School")]),
+    samples.group(district, "North", 10, [(1, "Lane", "School")]),
+    samples.group(district, "North", 50, [(0, "Dyke", "School")]),
+  ]
+}
+
+test "the last places go to an earlier rank on a tight step, not to a later one on a dry road" {
+  var district = District { ..fork(), roads: [], margin_hours: each(1, 65_535) }
+  district.places[2].capacity = 80
+  add_road(edit district, "Lane", ("North", "School"), 1, 100, closes_at: 1)
+  add_road(edit district, "Dyke", ("South", "School"), 1, 100)
+  expect best_outcome(district).sheltered
+    == [samples.group(district, "North", 80, [(0, "Lane", "School")])]
+}
+
+test "one tight step outweighs the longest walk" {
+  var district = District { ..fork(), roads: [], last_hour: 65_535, margin_hours: 1 }
+  add_road(edit district, "Lane", ("North", "School"), 1, 100, closes_at: 1)
+  add_road(edit district, "Highway", ("North", "School"), 65_535, 100)
+  expect best_outcome(district).sheltered
+    == [samples.group(district, "North", 100, [(0, "Highway", "School")])]
+}
+
 // How many of 100 people take a wide road that's 10 hours longer, to avoid a queue for one that
 // carries one person an hour. If their own lane closes at hour 1, they have to queue at the
 // roadside.
@@ -106,7 +166,8 @@ test "10 hours of walking count as much as 20 at home, or 13 and a third at the 
 }
 
 test "the new plan is valid as written, and its replay changes nothing" (seed: u64) {
-  district = each(random_district(seed, last_hour: 10), contested_district(seed))
+  var district = each(random_district(seed, last_hour: 10), contested_district(seed))
+  district.margin_hours = each(0, 2)
   plan = split_into_groups(district, flows.solve(district))
   expect validation.first_violation(district, plan) is none
 
@@ -196,6 +257,11 @@ test "the largest population fits" {
   var district = District { places, roads: [], last_hour: 3 }
   add_road(edit district, "Lane", ("A", "B"), 1, most)
   expect best_outcome(district).sheltered_count() == most
+
+  district.margin_hours = 1
+  add_road(edit district, "Path", ("A", "B"), 1, most, closes_at: 1)
+  expect best_outcome(district).sheltered
+    == [samples.group(district, "A", most, [(0, "Lane", "B")])]
 }
 
 test "the largest population is ranked too, when there's one place too few" {
@@ -209,6 +275,28 @@ test "the largest population is ranked too, when there's one place too few" {
   add_road(edit district, "Lane", ("A", "School"), 1, most)
   add_road(edit district, "Path", ("B", "A"), 1, most, closes_at: 1)
   expect best_outcome(district).sheltered_by_village(district) == [most - 2, 1, 0]
+}
+
+test "the largest population can share a safe road and a tight one in the middle of its way" {
+  (most, half) = (4_294_967_295, 2_147_483_648)
+  places: List<Place> = [
+    Place { name: "A", is_village: true, residents: most },
+    Place { name: "B" },
+    Place { name: "C" },
+    Place { name: "School", capacity: most },
+  ]
+  var district = District { places, roads: [], last_hour: 3, margin_hours: 1 }
+  for name in ["North", "South"] {
+    add_road(edit district, "{name} Lane", ("A", "B"), 1, half)
+    add_road(edit district, "{name} Path", ("C", "School"), 1, half)
+  }
+
+  add_road(edit district, "Dyke", ("B", "C"), 1, half)
+  add_road(edit district, "Ford", ("B", "C"), 1, most, closes_at: 2)
+  sheltered = best_outcome(district).sheltered
+  expect sheltered.sum(group => group.people) == most
+  expect sheltered.filter(group => group.legs[1].is_tight(district)).sum(group => group.people)
+    == most - half
 }
 
 test "an empty district has an empty plan, and one too large for the solver is refused" {
