@@ -68,6 +68,38 @@ test "those in most danger go first, and the report says why the rest need boats
   })
 }
 
+test "the new plan keeps the margin, and steps that miss it are marked" with scenarios {
+  name = each(
+    "margin-of-one",
+    "margin-of-zero",
+    "tight-steps",
+    "dry-to-the-end",
+    "tight-and-stranded",
+    "margin-and-queue",
+  )
+  with_tool(() => {
+    expect run_command("", input: case_file("{name}.json"))
+      == CommandResult { stdout: case_file("{name}.txt") }
+  })
+}
+
+test "a margin of 0 changes nothing in the report" with scenarios {
+  given = jamuna.replace(`"forecast"`, `"margin_hours": 0, "forecast"`)
+  with_tool(() => {
+    expect run_command("", input: given) == CommandResult { stdout: jamuna_report }
+  })
+}
+
+test "a margin that's negative or not whole exits with 1, and is named" with scenarios {
+  given = case_file("margin-of-one.json")
+    .replace(`"margin_hours": 1`, `"margin_hours": ` + each("-1", "0.5"))
+  with_tool(() => {
+    refused = run_command("", input: given)
+    expect refused.exit_code == 1 and refused.stdout == ""
+    expect refused.stderr.contains("margin_hours")
+  })
+}
+
 test "too many vulnerable people exits with 1, and names the village" with scenarios {
   with_tool(() => {
     expect run_command("", input: case_file("too-many-vulnerable.json")) == CommandResult {
