@@ -248,5 +248,4 @@ if __name__ == "__main__":
     for river in [steady_river, uneven_river]:
         verdicts = {audit(seed, side=2 + seed % 4, last_hour=1 + seed % 23, river=river) for seed in range(100)}
         assert verdicts == {True, False}, "the districts should have both valid and invalid old plans"
-    audit(seed=0, side=30, last_hour=72, river=steady_river)
     audit(seed=1, side=30, last_hour=72, river=steady_river, room_percent=30)

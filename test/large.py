@@ -1,0 +1,8 @@
+#!/usr/bin/env python3
+"""Audits the built command on the slowest district, beside the other scripts."""
+import sys
+
+sys.dont_write_bytecode = True
+from audit import audit, steady_river
+
+audit(seed=0, side=30, last_hour=72, river=steady_river)
