@@ -11,6 +11,12 @@ When room or roads are short, villages that the water will cut off go first, and
 NOTES.md has the exact order. The report lists the cut-off villages, and says why the new plan leaves anyone to the
 boats: there's no route in time, a shelter is full, or the roads are.
 
+A scenario can ask for a margin ahead of the water. The new plan then gets people off each road that many hours
+before it closes, even if they walk farther or wait longer. It misses the margin only where keeping it would shelter
+fewer people, or give someone's place to a later rank. In both plans, a step that misses it is marked:
+
+    Char Road to Bazar, Lane to School (tight), stranded
+
 ## Running it
 
 Build it with `stet release -o out/shelters`, which needs Python 3.11 or later and a C compiler. Keep the
@@ -27,9 +33,10 @@ The whole report for that made-up district is in [examples/jamuna.txt](examples/
 command reads standard input. It exits with 0 after a report, even if boats are needed, 1 for a mistake in the
 scenario, 2 for a wrong argument or an unreadable file, 3 if output was lost, and 4 if the Python module failed.
 
-With a 72-hour forecast and too little room, 225 places take about a second, 900 places with 800,000 people up to
-about 25, and 2,025 places about 40. Time and memory grow with the last hour: 225 places and 9,999 hours take
-about 1 GB and 15 seconds, or 40 with too little room.
+With a 72-hour forecast and too little room, 225 places take about a second, and 900 places with 800,000 people
+15 to 55, with or without a margin. With room for everyone, those 900 take a few seconds, or up to 20 with a wide
+margin. Time and memory grow with the last hour: 225 places and 9,999 hours take about 1 GB and 15 seconds, or 25
+with a margin, or 40 with too little room.
 
 ## A scenario
 
@@ -46,6 +53,8 @@ about 1 GB and 15 seconds, or 40 with too little room.
 - A road takes `hours` to walk, either way, and closes when the river reaches `floods_at_m`. At most
   `people_per_hour` step onto it in each hour, from both ends together.
 - A village may give `"vulnerable": 120`, the number of its people who are old, sick, pregnant or very young.
+- `"margin_hours": 1`, beside the forecast, asks for people to be off a road that closes at hour 4 by hour 3. It's a
+  whole number up to 65,535, and 0 if left out.
 - Other places where roads meet go in `"junctions": ["Bazar"]`.
 
 ## How sure it is
@@ -54,8 +63,8 @@ about 1 GB and 15 seconds, or 40 with too little room.
 - Once its JSON is decoded, a scenario passes the reader exactly when its forecast runs forward from hour 0, its
   names are unique, each road joins two listed places, it has under 2^32 people, and no village has more
   vulnerable people than people.
-- The district that's planned and reported has just the scenario's places, people, vulnerable people, capacities
-  and roads, and the closing hour that Python gave for each road's level.
+- The district that's planned and reported has just the scenario's places, people, vulnerable people, capacities,
+  roads and margin, and the closing hour that Python gave for each road's level.
 - Python is asked for routes on just those villages, shelters and roads, with those closing hours.
 - The old plan sends all of each village that Python gave a route, along that route, at hour 0 and without a stop.
   It's judged valid as written exactly when it keeps the rules.
@@ -72,6 +81,8 @@ about 1 GB and 15 seconds, or 40 with too little room.
   vulnerable people, and the right cut-off hour.
 - Each reason for those boats is true. A shelter that's called full is full, and is the one that one more person
   could reach soonest, or on a tie the first by name.
+- The words for a step are its road and where it leads, followed by " (tight)" exactly when it misses the margin.
+  With a margin of 0, no step of either replay is tight. Putting the steps together in the report is only tested.
 - The planner refuses a district only if it's over the size that NOTES.md gives.
 - A run that succeeds has printed the whole report.
 
@@ -83,14 +94,17 @@ about 1 GB and 15 seconds, or 40 with too little room.
   an invalid one.
 - Nobody loses a place to someone of a later rank. For each rank that anyone has, no valid plan shelters more people
   of that rank and the earlier ones together.
+- Both of those count plans that miss the margin too, so a margin never costs a rank a place.
 
 **Only tested.** The first four are compared with slow models on generated cases.
 - That Python closes no road too early, on long forecasts that rise, fall and stay level.
 - That Python chooses the nearest shelter, ties included.
-- That among the plans that serve each rank as well, the new one costs the least in waiting and walking.
+- That among the plans that serve each rank as well, the new one takes the fewest tight steps, so that it keeps the
+  margin if any of them does, and then costs the least in waiting and walking.
 - Who goes first in a replay's queue for a road or a shelter.
 - Decoding the JSON, which includes giving each name its standard spelling.
+- That a margin of 0 leaves the report as it is without one.
 - That a run ends and passes the checks above, and which code it exits with.
-- That the printed report says what was found, in the right order. The proofs stop where the replays, cut-off hours
-  and boats are handed to the code that writes it. test/audit.py checks those, the closing hours and the rules for
-  roads and shelters again from the text.
+- That the printed report says what was found, in the right order. Apart from a step's words, the proofs stop where
+  the replays, cut-off hours and boats are handed to the code that writes it. test/audit.py checks those, the
+  closing hours, the tight marks and the rules for roads and shelters again from the text.
