@@ -59,7 +59,12 @@ with a margin, or 40 with too little room.
 
 ## How sure it is
 
-**Proved.** src/scenario_rules.stet and src/rules.stet have the exact words.
+A plan is *valid* if its routes join up, it sends only people who exist, and it keeps the rules for closing hours,
+roads and shelters. It may miss the margin. A *replay* is what happens when people follow a plan, valid or not.
+A *rank* is a place in the order of who goes first. Roads close at the hours that Python gives.
+
+**Proved.** src/scenario_rules.stet, src/rules.stet and src/danger_rules.stet have the exact words. Apart from a
+step's words, the proofs stop before the report's text is written.
 - Once its JSON is decoded, a scenario passes the reader exactly when its forecast runs forward from hour 0, its
   names are unique, each road joins two listed places, it has under 2^32 people, and no village has more
   vulnerable people than people.
@@ -76,13 +81,14 @@ with a margin, or 40 with too little room.
 - In any plan's replay, people keep to a route that's planned for their village, and fall behind only while their
   next road is full. Those who are sent need a boat only if their shelter ends up full, or their next road has no
   room in any hour that's left to walk it.
-- A village's cut-off hour is the first at which no chain of open roads joins it to a shelter.
-- The new plan asks for boats once for each village where it leaves anyone, with the right numbers of people and of
-  vulnerable people, and the right cut-off hour.
+- A village's cut-off hour is the first at which no chain of open roads joins it to a shelter. A shelter counts
+  even if it's full or too far to walk to. Roads that carry nobody and shelters of capacity 0 don't.
+- The new plan asks for boats once for each village whose people aren't all sheltered, with the right number of
+  people and the right cut-off hour. Its count of the vulnerable is right if they're the first to be sheltered.
 - Each reason for those boats is true. A shelter that's called full is full, and is the one that one more person
   could reach soonest, or on a tie the first by name.
 - The words for a step are its road and where it leads, followed by " (tight)" exactly when it misses the margin.
-  With a margin of 0, no step of either replay is tight. Putting the steps together in the report is only tested.
+  With a margin of 0, no step of either replay is tight.
 - The planner refuses a district only if it's over the size that NOTES.md gives.
 - A run that succeeds has printed the whole report.
 
@@ -94,7 +100,7 @@ with a margin, or 40 with too little room.
   an invalid one.
 - Nobody loses a place to someone of a later rank. For each rank that anyone has, no valid plan shelters more people
   of that rank and the earlier ones together.
-- Both of those count plans that miss the margin too, so a margin never costs a rank a place.
+- So a margin never costs a rank a place, since valid plans include those that miss it.
 
 **Only tested.** The first four are compared with slow models on generated cases.
 - That Python closes no road too early, on long forecasts that rise, fall and stay level.
@@ -105,6 +111,7 @@ with a margin, or 40 with too little room.
 - Decoding the JSON, which includes giving each name its standard spelling.
 - That a margin of 0 leaves the report as it is without one.
 - That a run ends and passes the checks above, and which code it exits with.
-- That the printed report says what was found, in the right order. Apart from a step's words, the proofs stop where
-  the replays, cut-off hours and boats are handed to the code that writes it. test/audit.py checks those, the
-  closing hours, the tight marks and the rules for roads and shelters again from the text.
+- That the new plan is valid as written, and leaves at home everyone who needs a boat.
+- That the printed report says what was found, in the right order. On generated districts, test/audit.py checks the
+  printed closing hours, routes, tight marks, arrivals and headcounts. The printed cut-off hours, reasons for boats
+  and counts of the vulnerable are tested only on fixed examples.
