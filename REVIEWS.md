@@ -78,3 +78,54 @@ hour 10, so a road's level is its closing hour. Each road carries 100 an hour.
 - Names in Bengali, or with control characters. Negative and extreme levels, and forecasts of 1 and 65,536 readings.
 - About 20 districts of 900 places and 72 hours, with different roads, shelters and margins. Only those with about
   2,600 roads took over a minute.
+
+## 2027-01-08, a second look at the same code (feab5b5)
+
+No new bug was found. The code hasn't changed, so the bug in speed and the check that never runs are still open.
+
+### Another input for the bug in speed
+
+A 10-day forecast takes minutes, even with fewer roads. In district.py above, drop `(x + 1, y + 1)`, which leaves
+1,740 roads, and run `0 1`. A plain build, running alone, takes 14 s. With `hour=240` it takes 124 s, and the new plan
+passes the audit. No ticket promises a time beyond 72 hours, but README's "225 places and 9,999 hours" could make
+long forecasts look cheap.
+
+### For the owner to decide
+
+These follow NOTES.md or a ticket. The river is as above, so a road's level is its closing hour. Unless it says
+otherwise, a road takes 1 hour, carries 100 an hour and stays dry.
+
+6. **The vulnerable can get the tight step while others get the safe one.** A has 100 people, all vulnerable, and B
+   has 100, none vulnerable. Each has a road to Bazar that closes at 5, and the bridge from there to School closes
+   at 3. The margin is 1. If B is listed first, B crosses with an hour in hand, and A is held at home for an hour and
+   steps off the bridge as it closes. If A is listed first, they swap, at the same cost. Should ranks also decide who
+   keeps the margin?
+7. **A plan can send people out and back over a road that's about to flood, only to wait in a village.** Char's 900
+   people have to reach Bazar by hour 1, on a road that carries 900, and queue there for the road to School. A side
+   path, which carries 900 and closes at 8, leads from Bazar to Para, a village of 0 people. With no margin, 400 are
+   told "Path to Para, wait until hour 7, Path to Bazar" or the like, and 200 of them step off the path as it closes.
+   Staying at Bazar would shelter them all at the same hours, but the roadside costs more. Is such a detour wanted?
+8. **The old plan heads for shelters of capacity 0, and along roads that carry nobody.** Char's 100 people have a
+   road to Hut, which holds 0, and on from there to School, which holds 100. The old plan strands them all at Hut,
+   where "the shelter is full", though NOTES.md says that a route "can't end there". It's rightly called invalid.
+   But a planner who closes a shelter or a road by giving it 0 makes the old plan look worse than by leaving it out.
+9. **A road that's under water only at the start is lost for good.** The river is at 5 m at hour 0, 4 m at hour 1 and
+   1 m at hour 72, and Char's one road floods at 5 m. All of Char needs a boat, with "no route in time", though the
+   road is dry for all but the first instant. That could waste boats on a tidal or falling river.
+10. **The limit on size doesn't protect the machine.** 225 places and 9,999 hours take up to 1.4 GB. At that rate, a
+    scenario just under the limit would need about 100 GB. That's an estimate, and it wasn't run.
+
+### What was tried
+
+- 2,000 random districts of up to 40 places, with names in several scripts, ties and capacities of 0. All agreed:
+  - With no margin, the report is byte for byte that of the program before the ticket (0841169), and of a margin of 0.
+  - With a margin, the old plan's part differs only by its marks, and `audit_danger` passes.
+  - The old plan's verdict, arrivals and boats match a separate model that moves one person at a time.
+  - Shuffling the scenario's lists leaves the new plan's totals as they are.
+- About 25 ways to write a level, a headcount or an hour. None is silently rounded. Names with joiners, odd spaces or
+  line separators, and names such as "none" and "School (tight)". An empty district, and one just over the limit.
+- Python's surroundings: an empty environment, a bad PYTHONHOME or HOME, a flood_routes.py in the current folder, and
+  the command in a folder with a Bengali name. Closed standard streams, 16 runs at once, and a signal while planning.
+- About 45 timed districts: chains, ladders, trees, grids, shelters along one edge, and a road from every village to
+  every shelter. All those of 900 places and 72 hours took under 40 s. One road that carries 1 person an hour for
+  65,535 hours was stopped after 100 s, but no planner would have that.
