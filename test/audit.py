@@ -221,8 +221,21 @@ def audit_danger(scenario, old_text, new_text):
     assert table(new_text, "Villages that need boats") == boats, "the new plan's boats are wrong"
 
 
-def audit(seed, side, last_hour, river, room_percent=100, margin=0):
-    """Returns whether the old plan shelters anyone and is valid as written."""
+def audit_report(scenario, report):
+    audit_closings(scenario, report)
+    old_text, new_text = report.split("NEW PLAN")
+    old_boats, new_boats = (table(text, "Villages that need boats") for text in [old_text, new_text])
+    old = audit_plan(scenario, old_text, [row[:3] for row in old_boats])
+    new = audit_plan(scenario, new_text, [(village, people, village) for village, people, *_ in new_boats])
+    assert [row[1:3] for row in table(report, "Plans for")] == [old, new], "the totals are wrong"
+    assert new[0] >= old[0], "the new plan shelters fewer people"
+
+
+def run(scenario):
+    return subprocess.check_output([os.environ["PROGRAM"]], input=json.dumps(scenario), text=True)
+
+
+def district(seed, side, last_hour, river, room_percent=100, margin=0):
     print(f"seed {seed}, {side * side} places, {last_hour} hours, {river.__name__}, margin {margin}")
     rng = random.Random(seed)
     scenario = generate(rng, side, river(rng, last_hour))
@@ -232,20 +245,18 @@ def audit(seed, side, last_hour, river, room_percent=100, margin=0):
         shelter["capacity"] = shelter["capacity"] * room_percent // 100
     if margin:
         scenario["margin_hours"] = margin
+    return scenario
 
-    report = subprocess.check_output([os.environ["PROGRAM"]], input=json.dumps(scenario), text=True)
-    audit_closings(scenario, report)
-    old_text, new_text = report.split("NEW PLAN")
-    old_boats, new_boats = (table(text, "Villages that need boats") for text in [old_text, new_text])
-    old = audit_plan(scenario, old_text, [row[:3] for row in old_boats])
-    new = audit_plan(scenario, new_text, [(village, people, village) for village, people, *_ in new_boats])
-    assert [row[1:3] for row in table(report, "Plans for")] == [old, new], "the totals are wrong"
-    assert new[0] >= old[0], "the new plan shelters fewer people"
-    return old[0] > 0 and "It is valid as written." in report
+
+def audit(scenario):
+    """Returns whether the old plan shelters anyone and is valid as written."""
+    report = run(scenario)
+    audit_report(scenario, report)
+    return table(report, "Plans for")[0][1] > 0 and "It is valid as written." in report
 
 
 if __name__ == "__main__":
     for river in [steady_river, uneven_river]:
-        verdicts = {audit(seed, side=2 + seed % 4, last_hour=1 + seed % 23, river=river) for seed in range(100)}
-        assert verdicts == {True, False}, "the districts should have both valid and invalid old plans"
-    audit(seed=1, side=30, last_hour=72, river=steady_river, room_percent=30)
+        districts = (district(seed, side=2 + seed % 4, last_hour=1 + seed % 23, river=river) for seed in range(100))
+        assert set(map(audit, districts)) == {True, False}, "the districts should have both valid and invalid old plans"
+    audit(district(seed=1, side=30, last_hour=72, river=steady_river, room_percent=30))

@@ -3,6 +3,6 @@
 import sys
 
 sys.dont_write_bytecode = True
-from audit import audit, steady_river
+from audit import audit, district, steady_river
 
-audit(seed=0, side=30, last_hour=72, river=steady_river)
+audit(district(seed=0, side=30, last_hour=72, river=steady_river))
