@@ -112,6 +112,6 @@ step's words, the proofs stop before the report's text is written.
 - That a margin of 0 leaves the report as it is without one.
 - That a run ends and passes the checks above, and which code it exits with.
 - That the new plan is valid as written, and leaves at home everyone who needs a boat.
-- That the printed report says what was found, in the right order. On generated districts, test/audit.py checks the
-  printed closing hours, routes, tight marks, arrivals and headcounts. The printed cut-off hours, reasons for boats
-  and counts of the vulnerable are tested only on fixed examples.
+- That the printed report says what was found, in the right order. On generated districts, with and without a margin,
+  test/audit.py checks the printed closing hours, routes, tight marks, arrivals, headcounts and cut-off hours, and the
+  new plan's reasons for boats and counts of the vulnerable.

@@ -229,6 +229,7 @@ def audit_report(scenario, report):
     new = audit_plan(scenario, new_text, [(village, people, village) for village, people, *_ in new_boats])
     assert [row[1:3] for row in table(report, "Plans for")] == [old, new], "the totals are wrong"
     assert new[0] >= old[0], "the new plan shelters fewer people"
+    audit_danger(scenario, old_text, new_text)
 
 
 def run(scenario):
