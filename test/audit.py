@@ -249,6 +249,34 @@ def district(seed, side, last_hour, river, room_percent=100, margin=0):
     return scenario
 
 
+def crowded_grid(seed, margin, last_hour=72):
+    """The grid from REVIEWS.md, which has 900 places, 2,581 roads and few shelters."""
+    print(f"seed {seed}, the crowded grid, {last_hour} hours, margin {margin}")
+    rng = random.Random(seed)
+    forecast = steady_river(rng, last_hour)
+    scenario = {"forecast": forecast, "margin_hours": margin, "villages": [], "shelters": [], "roads": []}
+    for x in range(30):
+        for y in range(30):
+            name = f"P{x}-{y}"
+            if rng.random() < 1 / 60:
+                scenario["shelters"].append({"name": name, "capacity": rng.randint(40_000, 120_000)})
+            else:
+                people = rng.randint(100, 3000)
+                scenario["villages"].append({"name": name, "people": people, "vulnerable": people // 5})
+
+            for to_x, to_y in [(x + 1, y), (x, y + 1), (x + 1, y + 1)]:
+                if to_x < 30 and to_y < 30:
+                    scenario["roads"].append({
+                        "name": f"R{len(scenario['roads'])}",
+                        "from": name,
+                        "to": f"P{to_x}-{to_y}",
+                        "hours": rng.randint(1, 3),
+                        "people_per_hour": rng.randint(50, 500),
+                        "floods_at_m": rng.randint(2000, 2300) / 100,
+                    })
+    return scenario
+
+
 def audit(scenario):
     """Returns whether the old plan shelters anyone and is valid as written."""
     report = run(scenario)
