@@ -233,7 +233,14 @@ def audit_report(scenario, report):
 
 
 def run(scenario):
-    return subprocess.check_output([os.environ["PROGRAM"]], input=json.dumps(scenario), text=True)
+    """Returns the report, which has to take under a minute. That's processor time, as scripts run side by side."""
+    before = os.times()
+    report = subprocess.check_output([os.environ["PROGRAM"]], input=json.dumps(scenario), text=True)
+    after = os.times()
+    seconds = after.children_user + after.children_system - before.children_user - before.children_system
+    print(f"  {seconds:.1f} seconds")
+    assert seconds < 60, f"planning took {seconds:.0f} seconds"
+    return report
 
 
 def district(seed, side, last_hour, river, room_percent=100, margin=0):
@@ -249,12 +256,11 @@ def district(seed, side, last_hour, river, room_percent=100, margin=0):
     return scenario
 
 
-def crowded_grid(seed, margin, last_hour=72):
+def crowded_grid(seed, margin):
     """The grid from REVIEWS.md, which has 900 places, 2,581 roads and few shelters."""
-    print(f"seed {seed}, the crowded grid, {last_hour} hours, margin {margin}")
+    print(f"seed {seed}, the crowded grid, margin {margin}")
     rng = random.Random(seed)
-    forecast = steady_river(rng, last_hour)
-    scenario = {"forecast": forecast, "margin_hours": margin, "villages": [], "shelters": [], "roads": []}
+    scenario = {"forecast": steady_river(rng, 72), "margin_hours": margin, "villages": [], "shelters": [], "roads": []}
     for x in range(30):
         for y in range(30):
             name = f"P{x}-{y}"

@@ -1,5 +1,5 @@
 #!/usr/bin/env python3
-"""Audits the built command on the slowest district, beside the other scripts."""
+"""Audits the built command on a district of 900 places, beside the other scripts."""
 import sys
 
 sys.dont_write_bytecode = True
