@@ -53,11 +53,12 @@ NEW PLAN: departures spread across roads and hours
 Departures
   Village     Hour  People  Route
   Char Para      0     300  Char Road to Bazar, Embankment to College
-  Char Para      1     300  Char Road to Bazar, Embankment to College
+  Char Para      1     200  Char Road to Bazar, Embankment to College
   Char Para      2     300  Char Road to Bazar, Embankment to College
+  Char Para      3     100  Char Road to Bazar, Embankment to College
   Majhi Para     0     300  Ghat Road to Bazar, School Lane to School
   Majhi Para     1     200  Ghat Road to Bazar, School Lane to School
-  Majhi Para     3     100  Ghat Road to Bazar, Embankment to College
+  Majhi Para     1     100  Ghat Road to Bazar, Embankment to College
   Noya Char      0     150  Causeway to School
   Noya Char      1     150  Causeway to School
 
@@ -68,9 +69,10 @@ Arrivals
   School      3     200  Majhi Para      650 of 800
   School      3     150  Noya Char       800 of 800
   College     4     300  Char Para     300 of 1,200
-  College     5     300  Char Para     600 of 1,200
+  College     5     200  Char Para     500 of 1,200
+  College     5     100  Majhi Para    600 of 1,200
   College     6     300  Char Para     900 of 1,200
-  College     7     100  Majhi Para  1,000 of 1,200
+  College     7     100  Char Para   1,000 of 1,200
 
 Villages that need boats
   Village       People  Vulnerable  Cut off  Why

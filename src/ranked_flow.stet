@@ -5,6 +5,7 @@
 // and a cost has only 32 bits. So a first flow settles how much of each rank is sent, and is then
 // rerouted.
 import graph
+import ./rerouting
 
 pub const source = 0
 pub const sink = 1
@@ -49,42 +50,38 @@ pub fn Problem.add_edge(
 }
 
 pub fn Problem.solve(self) -> Solution {
-  has_risks = @is_risky.has(true)
-
-  // Ranks make no difference if the whole supply can be sent, and that's quick to find out.
-  supply = @supplies.sum(edges => edges.sum(edge => Int(@capacities[edge])))
-  if not has_risks and @solver().max_flow(source, sink, @capacities).total == supply {
-    edge_flows = @cheapest_flow(@costs)
-    return Solution { edge_flows, zones: List.filled(@node_count, @supplies.size) }
-  }
+  var edge_flows = @flow_by_rank()
+  zones = @zones(@residual(edge_flows))
 
   // An edge is free while what's been settled so far still lets its flow change.
-  var edge_flows = @flow_by_rank(), is_free = List.filled(@edges.size, true)
-  zones = @zones(@residual(edge_flows, is_free))
-  if has_risks {
-    @reroute_all(is_free, edge => @risk(edge), edit edge_flows)
-    is_free = @free_at_least_risk(edge_flows)
+  var is_free = List.filled(@edges.size, true)
+  if @is_risky.has(true) {
+    @reroute(edge => u32(@is_risky[edge]), edit is_free, edit edge_flows)
   }
 
-  @reroute_all(is_free, edge => @costs[edge], edit edge_flows)
+  @reroute(edge => @costs[edge], edit is_free, edit edge_flows)
   Solution { edge_flows, zones }
-}
-
-fn Problem.risk(self, edge: Size) -> i32 {
-  if @is_risky[edge] { 1 } else { 0 }
 }
 
 // A maximum flow in which a later rank costs more, and nothing else costs anything.
 fn Problem.flow_by_rank(self) -> List<u32> {
+  solver = graph.Network.from_edges(@node_count, @edges) else panic("the network fits")
+
+  // Ranks make no difference if the whole supply can be sent, and that's quick to find out.
+  supply = @supplies.sum(edges => edges.sum(edge => Int(@capacities[edge])))
+  largest = solver.max_flow(source, sink, @capacities)
+  if largest.total == supply { return largest.edge_flows }
+
   var costs = List.filled(@edges.size, u32(0))
   for rank, edges in @supplies {
     for edge in edges { costs[edge] = u32(rank) }
   }
 
-  @cheapest_flow(costs)
+  solver.min_cost_flow(source, sink, @capacities, costs, largest.total).edge_flows
 }
 
-// In the residual graph, each rank has a source of its own.
+// Once the first flow is found, each rank has a source of its own, so that rerouting can't change
+// how much of it is sent.
 fn Problem.source_of(self, rank: Size) -> Int { @node_count + rank }
 
 fn Problem.edges_from_ranks(self) -> List<(Int, Int)> {
@@ -96,11 +93,10 @@ fn Problem.edges_from_ranks(self) -> List<(Int, Int)> {
   edges
 }
 
-// Has an edge wherever more could be sent along a free edge, or some could be sent back.
-fn Problem.residual(self, edge_flows: [u32], is_free: [Bool]) -> graph.Graph {
+// Has an edge wherever more could be sent along an edge, or some could be sent back.
+fn Problem.residual(self, edge_flows: [u32]) -> graph.Graph {
   var with_room = List<(Int, Int)>()
   for edge, (from, to) in @edges_from_ranks() {
-    if not is_free[edge] { continue }
     if edge_flows[edge] < @capacities[edge] { with_room.push((from, to)) }
     if edge_flows[edge] > 0 { with_room.push((to, from)) }
   }
@@ -120,84 +116,25 @@ fn Problem.zones(self, residual: graph.Graph) -> List<Size> {
   zones
 }
 
-// Flows that send as much of each rank differ only by cycles in the residual graph. So each of its
-// components can be rerouted by itself, which is several times as fast as all of them together.
-fn Problem.reroute_all(self, is_free: [Bool], cost: fn(Size) -> Int, edit edge_flows: List<u32>) {
-  for _, edges in @edges_by_component(edge_flows, is_free) {
-    @reroute(edges, cost, edit edge_flows)
-  }
-}
+// Makes the flow on the free edges as cheap as it can be. Then leaves free only those on which it
+// can change without costing more.
+fn Problem.reroute(self, cost: fn(Size) -> u32, edit is_free: [Bool], edit edge_flows: [u32]) {
+  var edges = List<rerouting.Edge>(), ids = List<u32>()
+  for id, (from, to) in @edges_from_ranks() {
+    if not is_free[id] { continue }
 
-fn Problem.edges_by_component(self, edge_flows: [u32], is_free: [Bool]) -> Map<u32, List<Size>> {
-  labels = @residual(edge_flows, is_free).strongly_connected_components().labels
-  var components = Map<u32, List<Size>>()
-  for edge, (from, to) in @edges_from_ranks() {
-    if is_free[edge] and labels[from] == labels[to] {
-      components.get_or_insert(labels[from], []).push(edge)
-    }
-  }
-
-  components
-}
-
-// Given a flow with the least risk, says which edges can be rerouted without adding any.
-//
-// A node's level is the least risk of any residual path that ends there, where sending some back
-// counts against the risk. No residual edge raises the level by more than its own risk, and a cycle
-// ends at the level where it began. So a cycle adds no risk only if each of its edges raises the
-// level by exactly its risk.
-fn Problem.free_at_least_risk(self, edge_flows: [u32]) -> List<Bool> {
-  edges = @edges_from_ranks()
-  var with_room = List<(Int, Int)>(), risks = List<i32>()
-  for edge, (from, to) in edges {
-    if edge_flows[edge] < @capacities[edge] {
-      with_room.push((from, to))
-      risks.push(@risk(edge))
-    }
-
-    if edge_flows[edge] > 0 {
-      with_room.push((to, from))
-      risks.push(-@risk(edge))
-    }
+    ids.push(u32(id))
+    edges.push(rerouting.Edge {
+      from: u32(from),
+      to: u32(to),
+      capacity: @capacities[id],
+      cost: cost(id),
+      flow: edge_flows[id],
+    })
   }
 
-  nodes = List.filled_by(@node_count + @supplies.size, node => node)
-  residual = graph.Network.from_edges(nodes.size, with_room) else panic("the network fits")
-  paths = residual.bellman_ford(nodes, risks) catch _ { panic("the flow has the least risk") }
-  levels = nodes.map(node => paths.cost(node) else panic("each node is a start"))
-  List.filled_by(edges.size, edge => levels[edges[edge].1] - levels[edges[edge].0] == @risk(edge))
-}
-
-// Makes the flow on these edges as cheap as it can be, without changing any node's net outflow.
-fn Problem.reroute(self, edges: [Size], cost: fn(Size) -> Int, edit edge_flows: List<u32>) {
-  var part = Problem { node_count: 2 }, numbers = Map<Int, Int>(), outflows = Map<Int, Int>()
-  for edge in edges {
-    from = numbers.get_or_insert(@edges[edge].0, 2 + numbers.size)
-    to = numbers.get_or_insert(@edges[edge].1, 2 + numbers.size)
-    part.add_edge(from, to, @capacities[edge], cost(edge))
-    if edge_flows[edge] > 0 {
-      outflows.get_or_insert(from, 0) += edge_flows[edge]
-      outflows.get_or_insert(to, 0) -= edge_flows[edge]
-    }
+  stays_free = rerouting.make_cheapest(@node_count + @supplies.size, edit edges)
+  for at, id in ids {
+    (edge_flows[id], is_free[id]) = (edges[at].flow, stays_free[at])
   }
-
-  part.node_count += numbers.size
-  for node in outflows.keys().sorted() {
-    outflow = outflows[node]
-    if outflow > 0 { part.add_edge(source, node, outflow) }
-    if outflow < 0 { part.add_edge(node, sink, -outflow) }
-  }
-
-  cheapest = part.cheapest_flow(part.costs)
-  for at, edge in edges { edge_flows[edge] = cheapest[at] }
-}
-
-// The total can be over `unlimited`, since a flow may enter the part that's rerouted more than
-// once.
-fn Problem.cheapest_flow(self, costs: [u32]) -> List<u32> {
-  @solver().min_cost_flow(source, sink, @capacities, costs, Int.max_value()).edge_flows
-}
-
-fn Problem.solver(self) -> graph.Network {
-  graph.Network.from_edges(@node_count, @edges) else panic("the network fits")
 }
