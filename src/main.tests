@@ -83,6 +83,20 @@ test "the new plan keeps the margin, and steps that miss it are marked" with sce
   })
 }
 
+test "where the margin has to be missed, the new plan misses it by the least" with scenarios {
+  name = each(
+    "smaller-miss",
+    "two-smaller-misses",
+    "misses-shared-out",
+    "margin-kept-either-way",
+    "no-boats-for-the-margin",
+  )
+  with_tool(() => {
+    expect run_command("", input: case_file("{name}.json"))
+      == CommandResult { stdout: case_file("{name}.txt") }
+  })
+}
+
 test "a margin of 0 changes nothing in the report" with scenarios {
   given = jamuna.replace(`"forecast"`, `"margin_hours": 0, "forecast"`)
   with_tool(() => {

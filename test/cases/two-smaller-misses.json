@@ -1,0 +1,12 @@
+{
+  "margin_hours": 65535,
+  "forecast": [{ "hour": 0, "level_m": 19 }, { "hour": 10, "level_m": 20 }],
+  "villages": [{ "name": "Char", "people": 100 }],
+  "shelters": [{ "name": "School", "capacity": 400 }],
+  "junctions": ["Bazar"],
+  "roads": [
+    { "name": "Low Lane", "from": "Char", "to": "School", "hours": 1, "people_per_hour": 100, "floods_at_m": 19.1 },
+    { "name": "Char Road", "from": "Char", "to": "Bazar", "hours": 1, "people_per_hour": 100, "floods_at_m": 19.2 },
+    { "name": "Bridge", "from": "Bazar", "to": "School", "hours": 1, "people_per_hour": 100, "floods_at_m": 19.3 }
+  ]
+}
