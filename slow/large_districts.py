@@ -5,10 +5,9 @@ from pathlib import Path
 
 sys.dont_write_bytecode = True
 sys.path.insert(0, str(Path(__file__).parent.parent / "test"))
-from audit import audit, crowded_grid, district, steady_river
+from audit import audit_margins, crowded_grid, district, steady_river
 
-for margin in range(7):
-    for seed in range(3):
-        audit(crowded_grid(seed, margin))
-    audit(district(seed=0, side=30, last_hour=72, river=steady_river, margin=margin))
-    audit(district(seed=1, side=30, last_hour=72, river=steady_river, room_percent=30, margin=margin))
+for seed in range(3):
+    audit_margins(crowded_grid(seed), range(7))
+audit_margins(district(seed=0, side=30, last_hour=72, river=steady_river), range(7))
+audit_margins(district(seed=1, side=30, last_hour=72, river=steady_river, room_percent=30), range(7))

@@ -38,22 +38,49 @@ fn rank(district: District, village: Int, is_vulnerable: Bool) -> Int {
   2 * hour_count + if is_vulnerable { 0 } else { 1 }
 }
 
-// In any district that's small enough for the model, a tight step costs more than all the waiting
-// and walking, and a rank more than all the tight steps too.
-const tight_cost = 100_000
-const rank_cost = 1_000_000_000
+// The model's districts have under 200 spots, so no change of route takes 200 steps. Then a tight
+// step costs more than all its waiting and walking, one with an hour less in hand more than all its
+// safer steps, and a rank more than all of those.
+pub const widest_margin = 10
+const rank_cost: i128 = tight_cost(-1)
+
+fn tight_cost(hours_in_hand: Int) -> i128 {
+  var cost: i128 = 100_000
+  for _ in hours_in_hand + 1..widest_margin { cost *= 200 }
+  cost
+}
+
+fn hours_in_hand(district: District, road: Road, start_hour: Int) -> Int? {
+  closing = try road.closes_at
+  if closing <= district.last_hour { closing - (start_hour + road.hours) } else { none }
+}
 
 fn is_tight(district: District, road: Road, start_hour: Int) -> Bool {
-  road.closes_at is some(closing)
-    and closing <= district.last_hour
-    and start_hour + road.hours + district.margin_hours > closing
+  hours_in_hand(district, road, start_hour) is some(hours) and hours < district.margin_hours
 }
 
-fn step_cost(district: District, road: Road, start_hour: Int) -> Int {
-  road.hours * walking_cost + if is_tight(district, road, start_hour) { tight_cost } else { 0 }
+fn step_cost(district: District, road: Road, start_hour: Int) -> i128 {
+  require district.margin_hours <= widest_margin
+
+  walking: i128 = road.hours * walking_cost
+  hours = hours_in_hand(district, road, start_hour) else return walking
+  if hours < district.margin_hours { walking + tight_cost(hours) } else { walking }
 }
 
-pub data Score { sheltered_by_rank: Map<Int, Int> = Map(), cost: Int = 0 }
+// How many steps have no hours in hand, how many have 1, and so on. Each person's count.
+pub fn steps_by_hours_in_hand(district: District, groups: [Group]) -> List<Int> {
+  var steps = List.filled(district.last_hour + 1, 0)
+  for group in groups {
+    for leg in group.legs {
+      hours = hours_in_hand(district, district.roads[leg.road], leg.hour) else continue
+      steps[hours] += group.people
+    }
+  }
+
+  steps
+}
+
+pub data Score { sheltered_by_rank: Map<Int, Int> = Map(), cost: i128 = 0 }
 
 pub fn score(district: District, groups: [Group]) -> Score {
   var total = Score {}
@@ -79,9 +106,9 @@ pub fn score(district: District, groups: [Group]) -> Score {
 }
 
 // Steps come in pairs. The second undoes the first, and has room for as many as have taken that.
-data Step { from: Int, to: Int, room: Int, cost: Int }
+data Step { from: Int, to: Int, room: Int, cost: i128 }
 
-fn pair(from: Int, to: Int, room: Int, cost: Int) -> List<Step> {
+fn pair(from: Int, to: Int, room: Int, cost: i128) -> List<Step> {
   [Step { from, to, room, cost }, Step { from: to, to: from, room: 0, cost: -cost }]
 }
 
@@ -131,14 +158,14 @@ fn all_steps(district: District, may_be_tight: Bool) -> List<Step> {
 
 // Returns the positions of the steps that shelter one more person most cheaply, by Bellman-Ford.
 fn cheapest_way(steps: [Step], spot_count: Size) -> List<Int>? {
-  var costs = List<Int?>.filled(spot_count, none), reached_by = List.filled(spot_count, 0)
+  var costs = List<i128?>.filled(spot_count, none), reached_by = List.filled(spot_count, 0)
   costs[start] = 0
   var has_improved = true
   while has_improved {
     has_improved = false
     for at, step in steps {
       cost = (costs[step.from] else continue) + step.cost
-      if step.room > 0 and cost < (costs[step.to] else Int.max_value()) {
+      if step.room > 0 and cost < (costs[step.to] else i128.max_value()) {
         (costs[step.to], reached_by[step.to], has_improved) = (cost, at, true)
       }
     }
@@ -162,7 +189,7 @@ pub fn best_score(district: District, may_be_tight: Bool = true) -> Score {
   while cheapest_way(steps, spot(district, 0, district.last_hour + 2)) is some(way) {
     for at in way {
       if steps[at].from == start {
-        total.sheltered_by_rank.increment(steps[at].cost / rank_cost)
+        total.sheltered_by_rank.increment(Int(steps[at].cost / rank_cost))
       } else {
         total.cost += steps[at].cost
       }

@@ -88,13 +88,11 @@ fn districts_with_margin(seed: u64) -> List<District> {
   small = random_district(seed, last_hour: Int(seed % 9))
   [small, crowded_district(seed), contested_district(seed)].map(district => District {
     ..district,
-    margin_hours: 1 + Int(seed % 5),
+    margin_hours: 1 + Int(seed % cost_model.widest_margin),
   })
 }
 
-test "ranks come first, then the fewest tight steps, and then costs, as in a slow model" (
-  seed: u64,
-) {
+test "ranks come first, then the hours in hand, and then costs, as in a slow model" (seed: u64) {
   for district in districts_with_margin(seed) {
     expect cost_model.score(district, best_outcome(district).sheltered)
       == cost_model.best_score(district)
@@ -112,6 +110,17 @@ test "a margin costs no rank a place, and is kept whenever that allows" (seed: u
     if within_margin.sheltered_by_rank == score.sheltered_by_rank {
       expect sheltered.all(group => not group.legs.any(leg => leg.is_tight(district)))
       expect score == within_margin
+    }
+  }
+}
+
+test "a wider margin never gives a riskier plan" (seed: u64) {
+  for district in districts_with_margin(seed) {
+    narrow = min(district.margin_hours, district.last_hour + 1)
+    steps = cost_model.steps_by_hours_in_hand(district, best_outcome(district).sheltered)
+    for margin_hours in [district.margin_hours + 1, district.margin_hours + 3, 65_535] {
+      wider = best_outcome(District { ..district, margin_hours }).sheltered
+      expect cost_model.steps_by_hours_in_hand(district, wider)[..narrow] == steps[..narrow]
     }
   }
 }

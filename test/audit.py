@@ -256,7 +256,7 @@ def district(seed, side, last_hour, river, room_percent=100, margin=0):
     return scenario
 
 
-def crowded_grid(seed, margin):
+def crowded_grid(seed, margin=0):
     """The grid from REVIEWS.md, which has 900 places, 2,581 roads and few shelters."""
     print(f"seed {seed}, the crowded grid, margin {margin}")
     rng = random.Random(seed)
@@ -288,6 +288,27 @@ def audit(scenario):
     report = run(scenario)
     audit_report(scenario, report)
     return table(report, "Plans for")[0][1] > 0 and "It is valid as written." in report
+
+
+def audit_margins(scenario, margins):
+    """Audits the district with each margin, narrowest first, and checks that none gives a riskier plan."""
+    roads = {road["name"]: (road["hours"], flood_time(scenario["forecast"], road)) for road in scenario["roads"]}
+    narrower, narrower_steps = 0, Counter()
+    for margin in margins:
+        print(f"  margin {margin}")
+        with_margin = scenario | {"margin_hours": margin}
+        report = run(with_margin)
+        audit_report(with_margin, report)
+
+        _, _, traffic = walk(with_margin, table(report.split("NEW PLAN")[1], "Departures"))
+        steps = Counter()
+        for (name, start), people in traffic.items():
+            hours, flooded_at = roads[name]
+            if flooded_at is not None:
+                steps[int(flooded_at) - start - hours] += people
+        for in_hand in range(narrower):
+            assert steps[in_hand] == narrower_steps[in_hand], f"the steps with {in_hand} hours in hand have changed"
+        narrower, narrower_steps = margin, steps
 
 
 if __name__ == "__main__":
