@@ -1,11 +1,7 @@
 # Notes
 
 ## Open questions
-- **Should anyone be left to the boats for the sake of the margin?** The ticket asks the new plan to keep the margin,
-  but some people can only be sheltered by a step that misses it. Leaving them would break rules 6 and 9, which the
-  ticket doesn't lift. So they're still sent, and their steps are marked tight.
-- **If the margin has to be missed, does it matter by how much?** The new plan takes the fewest tight steps, and one
-  that misses by an hour counts the same as one that misses by three.
+None.
 
 ## Rules that must always hold
 1. Nobody is on a road after it closes, and no road stays open after the river reaches it.
@@ -22,6 +18,9 @@
 10. Each reason for a boat is true, and a shelter that's called full is full.
 11. A step is marked tight exactly when it misses the margin.
 12. With no margin, or a margin of 0, no step is tight, and ranks and costs alone choose the new plan.
+13. A margin costs no rank a place, so nobody is left to the boats for its sake.
+14. A wider margin never gives a riskier plan. For each number of hours in hand below the narrower margin, both
+    plans have the same number of such steps.
 
 ## Other rules
 - legacy/flood_routes.py, which was written as a stand-in, is accepted as the planners' older module.
@@ -42,11 +41,14 @@
 - People rank in this order: the vulnerable of cut-off villages, with a rank for each cut-off hour, earliest first;
   the others of those villages, likewise; the vulnerable of all other villages; everyone else. The new plan
   shelters as many as it can of each rank in turn. Villages of one rank aren't promised equal shares.
-- A step misses the margin if it ends less than `margin_hours` before its road closes. Roads that aren't listed as
-  closing need no margin, and nor does the forecast's end. In both plans' departures, such a step ends in " (tight)".
+- A step's hours in hand are its road's closing hour less the hour when the step ends. It misses the margin if they're
+  fewer than `margin_hours`, and then ends in " (tight)" in both plans' departures. Roads that aren't listed as
+  closing need no margin, and nor does the forecast's end.
   Closing hours, cut-off hours, ranks, reasons for boats and the old plan all go by the hours when roads really close.
-- Among the plans that serve each rank best, the new one takes the fewest tight steps, counting each once for each
-  person who takes it. So it keeps the margin whenever one of those plans does, however far people then walk or wait.
+- Among the plans that serve each rank best, the new one takes the fewest steps with no hours in hand, counting each
+  once for each person who takes it. Among those it takes the fewest with 1 hour in hand, and so on, up to one less
+  than the margin. So it keeps the margin whenever one of those plans does, however far people then walk or wait, and
+  takes any number of small misses to avoid one larger one.
 - Among the plans that are still tied, the new one keeps down the hours spent outside a shelter. An hour in a village
   counts 2, one at the roadside 3, and one of walking 4.
 - In the new plan, whoever needs a boat stays at home. The reason is the first of these that fits:

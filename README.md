@@ -13,7 +13,14 @@ boats: there's no route in time, a shelter is full, or the roads are.
 
 A scenario can ask for a margin ahead of the water. The new plan then gets people off each road that many hours
 before it closes, even if they walk farther or wait longer. It misses the margin only where keeping it would shelter
-fewer people, or give someone's place to a later rank. In both plans, a step that misses it is marked:
+fewer people, or give someone's place to a later rank. So nobody is left to the boats for the margin's sake.
+
+The size of a miss matters. A step's *hours in hand* are its road's closing hour less the hour when the step ends.
+The new plan takes the fewest steps with none, counting each person's, then the fewest with 1, and so on up to one
+less than the margin. So a wider margin never gives a riskier plan. Ranks decide who is sheltered, and not who keeps
+the margin: the vulnerable may get a tight step while others get a safe one.
+
+In both plans, a step that misses the margin is marked:
 
     Char Road to Bazar, Lane to School (tight), stranded
 
@@ -105,10 +112,11 @@ step's words, the proofs stop before the report's text is written.
 **Only tested.** The first four are compared with slow models on generated cases.
 - That Python closes no road too early, on long forecasts that rise, fall and stay level.
 - That Python chooses the nearest shelter, ties included.
-- That among the plans that serve each rank as well, the new one takes the fewest tight steps, so that it keeps the
-  margin if any of them does, and then costs the least in waiting and walking.
+- That among the plans that serve each rank as well, the new one takes the fewest steps with no hours in hand, then
+  with 1, and so on below the margin, and then costs the least in waiting and walking.
 - Who goes first in a replay's queue for a road or a shelter.
 - Decoding the JSON, which includes giving each name its standard spelling.
+- That a wider margin never gives a riskier plan.
 - That a margin of 0 leaves the report as it is without one.
 - That a run ends and passes the checks above, and which code it exits with.
 - That the new plan is valid as written, and leaves at home everyone who needs a boat.

@@ -1,5 +1,6 @@
 // Finds how many people should take each road in each hour, as a maximum flow that serves the
-// ranks in order, then takes the fewest tight steps, and then costs the least.
+// ranks in order, then takes the fewest tight steps with no hours in hand, the fewest with 1, and
+// so on, and then costs the least.
 //
 // The network has a node for each place at each hour. A road joins its ends at the hours when it
 // can still be walked, and waiting joins a place to itself an hour later. People enter at their
@@ -99,7 +100,7 @@ fn Network.add_roads(edit self, hour: Size) {
         @node(to, arrival),
         road.people_per_hour,
         cost,
-        is_risky: leg.is_tight(district),
+        risk_class: if leg.is_tight(district) { leg.hours_in_hand(district) } else { none },
       )
     }
   }

@@ -8,12 +8,17 @@ pub data Leg { hour: Size, road: RoadId, to: PlaceId }
 
 pub fn Leg.end_hour(self, district: District) -> Int { @hour + district.roads[@road].hours }
 
+// Returns none if the road isn't listed as closing.
+pub fn Leg.hours_in_hand(self, district: District) -> Int? {
+  closing = try district.listed_closing(district.roads[@road])
+  closing - @end_hour(district)
+}
+
 pub fn Leg.is_tight(self, district: District) -> Bool {
   claim result == rules.misses_margin(district, self)
   claim if district.margin_hours == 0 and rules.is_dry(district, self) { not result }
 
-  closing = district.listed_closing(district.roads[@road]) else return false
-  @end_hour(district) > closing - district.margin_hours
+  @hours_in_hand(district) is some(hours) and hours < district.margin_hours
 }
 
 // People of one village who leave together and take the same route.

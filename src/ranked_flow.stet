@@ -1,9 +1,10 @@
 // A maximum flow that sends as much as it can of the first rank, then of the next, and so on. Among
-// such flows, it's one that puts the least on risky edges, and then costs the least.
+// such flows, it's one that puts the least on the edges of risk class 0, then on those of class 1,
+// and so on, and then costs the least.
 //
 // One minimum-cost flow can't do all that, since a rank or a risk would have to outweigh any path,
 // and a cost has only 32 bits. So a first flow settles how much of each rank is sent, and is then
-// rerouted.
+// rerouted for each class in turn, and last for the costs.
 import graph
 import ./rerouting
 
@@ -16,8 +17,8 @@ pub type Problem {
   pub readonly edges: List<(Int, Int)> = [],
   capacities: List<u32> = [],
   costs: List<u32> = [],
-  is_risky: List<Bool> = [],
-  supplies: List<List<Size>> = [],  // For each rank, its edges from the source.
+  risky_edges: Map<Int, List<u32>> = Map(),  // by risk class
+  supplies: List<List<Size>> = [],           // For each rank, its edges from the source.
 }
 
 // A node's zone is the first rank whose unsent supply could still get there, or the number of ranks
@@ -41,12 +42,13 @@ pub fn Problem.add_edge(
   to: Int,
   capacity: Int,
   cost: Int = 0,
-  is_risky: Bool = false,
+  risk_class: Int? = none,
 ) {
+  if risk_class is some(class) { @risky_edges.get_or_insert(class, []).push(u32(@edges.size)) }
+
   @edges.push((from, to))
   @capacities.push(u32(capacity))
   @costs.push(u32(cost))
-  @is_risky.push(is_risky)
 }
 
 pub fn Problem.solve(self) -> Solution {
@@ -55,11 +57,11 @@ pub fn Problem.solve(self) -> Solution {
 
   // An edge is free while what's been settled so far still lets its flow change.
   var is_free = List.filled(@edges.size, true)
-  if @is_risky.has(true) {
-    @reroute(edge => u32(@is_risky[edge]), edit is_free, edit edge_flows)
+  for class in @risky_edges.keys().sorted() {
+    @avoid(@risky_edges[class], edit is_free, edit edge_flows)
   }
 
-  @reroute(edge => @costs[edge], edit is_free, edit edge_flows)
+  @reroute(@costs, edit is_free, edit edge_flows)
   Solution { edge_flows, zones }
 }
 
@@ -116,9 +118,22 @@ fn Problem.zones(self, residual: graph.Graph) -> List<Size> {
   zones
 }
 
+// Reroutes the flow to put the least on these edges.
+fn Problem.avoid(self, edges: [u32], edit is_free: [Bool], edit edge_flows: [u32]) {
+  // There can be thousands of classes, so one that's unused mustn't take a pass over the network.
+  if not edges.any(edge => is_free[edge] and edge_flows[edge] > 0) {
+    for edge in edges { is_free[edge] = false }
+    return
+  }
+
+  var costs = List.filled(@edges.size, u32(0))
+  for edge in edges { costs[edge] = 1 }
+  @reroute(costs, edit is_free, edit edge_flows)
+}
+
 // Makes the flow on the free edges as cheap as it can be. Then leaves free only those on which it
 // can change without costing more.
-fn Problem.reroute(self, cost: fn(Size) -> u32, edit is_free: [Bool], edit edge_flows: [u32]) {
+fn Problem.reroute(self, costs: [u32], edit is_free: [Bool], edit edge_flows: [u32]) {
   var edges = List<rerouting.Edge>(), ids = List<u32>()
   for id, (from, to) in @edges_from_ranks() {
     if not is_free[id] { continue }
@@ -128,7 +143,7 @@ fn Problem.reroute(self, cost: fn(Size) -> u32, edit is_free: [Bool], edit edge_
       from: u32(from),
       to: u32(to),
       capacity: @capacities[id],
-      cost: cost(id),
+      cost: costs[id],
       flow: edge_flows[id],
     })
   }
