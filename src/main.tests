@@ -97,6 +97,14 @@ test "where the margin has to be missed, the new plan misses it by the least" wi
   })
 }
 
+test "people wait in a village that's on their way, and make no detour to one" with scenarios {
+  name = each("side-path", "village-on-the-way")
+  with_tool(() => {
+    expect run_command("", input: case_file("{name}.json"))
+      == CommandResult { stdout: case_file("{name}.txt") }
+  })
+}
+
 test "a margin of 0 changes nothing in the report" with scenarios {
   given = jamuna.replace(`"forecast"`, `"margin_hours": 0, "forecast"`)
   with_tool(() => {
