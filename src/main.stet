@@ -97,6 +97,7 @@ fn run(options: Options) {
       and (verdict is not none or rules.happens_as_written(plan, old_replay))
       and rules.no_plan_shelters_more(reported, rules.headcount(new_replay.sheltered))
       and danger_rules.puts_danger_first(reported, new_replay.sheltered)
+      and every group in new_replay.sheltered { rules.never_comes_back(group) }
   }
 
   // A run only succeeds if it has printed the whole report.

@@ -18,6 +18,9 @@ pub fn best_outcome(district: District) -> Outcome {
   }
 
   claim if succeeds { danger_rules.puts_danger_first(district, result.sheltered) }
+  claim if succeeds {
+    every group in result.sheltered { rules.never_comes_back(group) }
+  }
 
   flow = flows.solve(district)
   outcome = replay.run(district, split_into_groups(district, flow))

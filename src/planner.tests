@@ -153,6 +153,40 @@ test "one tight step outweighs the longest walk" {
     == [samples.group(district, "North", 100, [(0, "Highway", "School")])]
 }
 
+// Char's people have to reach Bazar at once, and queue there for a narrow lane. The other roads may
+// lead to a village to wait in, or on to the school.
+fn queue_district(seed: u64) -> District {
+  var rng = random.new(seed)
+  places: List<Place> = [
+    Place { name: "Char", is_village: true, residents: rng.between(8, 15) },
+    Place { name: "School", capacity: rng.between(8, 20) },
+    Place { name: "Bazar" },
+    Place { name: "Ghat" },
+    Place { name: "Para", is_village: true, residents: rng.below(3) },
+    Place { name: "Tola", is_village: true },
+  ]
+
+  var district = District { places, roads: [], last_hour: 16, margin_hours: rng.below(4) }
+  add_road(edit district, "Char Road", ("Char", "Bazar"), 1, 15, closes_at: 1)
+  add_road(edit district, "Lane", ("School", if rng.chance(0.5) { "Bazar" } else { "Ghat" }), 1, 1)
+  for number in 0..rng.between(2, 6) {
+    ends = rng.sample(places[2..], 2)
+    between = (ends[0].name[..], ends[1].name[..])
+    add_road(edit district, "Road {number}", between, 1, rng.between(1, 9), rng.between(2, 20))
+  }
+
+  district
+}
+
+test "no route comes back to a place that it has left" (seed: u64) {
+  for district in districts_with_margin(seed) + [queue_district(seed)] {
+    for group in best_outcome(district).sheltered {
+      visited = [group.village] + group.legs.map(leg => leg.to)
+      expect Set.of(visited).size == visited.size
+    }
+  }
+}
+
 // How many of 100 people take a wide road that's 10 hours longer, to avoid a queue for one that
 // carries one person an hour. If their own lane closes at hour 1, they have to queue at the
 // roadside.

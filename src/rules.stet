@@ -42,6 +42,13 @@ pub spec fn has_safe_route(district: District, group: Group) -> Bool {
   every at, leg in group.legs { is_walkable(district, group, at) and is_dry(district, leg) }
 }
 
+// The group is never at the same place twice, counting its home. A valid plan may break this.
+pub spec fn never_comes_back(group: Group) -> Bool {
+  every at, leg in group.legs {
+    leg.to != group.village and every earlier in 0..at { group.legs[earlier].to != leg.to }
+  }
+}
+
 pub spec fn residents(district: District, place: Int) -> Int {
   district.places.get(place)?.residents else 0
 }

@@ -221,6 +221,15 @@ def audit_danger(scenario, old_text, new_text):
     assert table(new_text, "Villages that need boats") == boats, "the new plan's boats are wrong"
 
 
+def audit_directions(new_text):
+    departures = table(new_text, "Departures")
+    for village, _, _, directions in departures:
+        places = [village] + re.findall(r" to ([^ ,]+)", directions)
+        assert len(set(places)) == len(places), f"a route from {village} comes back: {directions}"
+    journeys = {(village, hour, directions) for village, hour, _, directions in departures}
+    assert len(journeys) == len(departures), "a journey is listed twice"
+
+
 def audit_report(scenario, report):
     audit_closings(scenario, report)
     old_text, new_text = report.split("NEW PLAN")
@@ -230,6 +239,7 @@ def audit_report(scenario, report):
     assert [row[1:3] for row in table(report, "Plans for")] == [old, new], "the totals are wrong"
     assert new[0] >= old[0], "the new plan shelters fewer people"
     audit_danger(scenario, old_text, new_text)
+    audit_directions(new_text)
 
 
 def run(scenario):
