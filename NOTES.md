@@ -21,6 +21,7 @@ None.
 13. A margin costs no rank a place, so nobody is left to the boats for its sake.
 14. A wider margin never gives a riskier plan. For each number of hours in hand below the narrower margin, both
     plans have the same number of such steps.
+15. No route in the new plan comes back to a place that it has left.
 
 ## Other rules
 - legacy/flood_routes.py, which was written as a stand-in, is accepted as the planners' older module.
@@ -51,6 +52,8 @@ None.
   takes any number of small misses to avoid one larger one.
 - Among the plans that are still tied, the new one keeps down the hours spent outside a shelter. An hour in a village
   counts 2, one at the roadside 3, and one of walking 4.
+- Wherever the cheapest plan would bring people back to a place that they've left, they stay there instead, and go
+  on from it at the same hour, though waiting there may cost more. They still wait in a village that's on their way.
 - In the new plan, whoever needs a boat stays at home. The reason is the first of these that fits:
   - "no route in time": even on empty roads, nobody from there could walk to a shelter.
   - "School is full": one more person could, with every planned journey unchanged. It names the shelter that they

@@ -11,6 +11,8 @@ When room or roads are short, villages that the water will cut off go first, and
 NOTES.md has the exact order. The report lists the cut-off villages, and says why the new plan leaves anyone to the
 boats: there's no route in time, a shelter is full, or the roads are.
 
+Waiting in a village on the way is preferred to the roadside, but nobody is sent out to one and back.
+
 A scenario can ask for a margin ahead of the water. The new plan then gets people off each road that many hours
 before it closes, even if they walk farther or wait longer. It misses the margin only where keeping it would shelter
 fewer people, or give someone's place to a later rank. So nobody is left to the boats for the margin's sake.
@@ -90,6 +92,7 @@ step's words, the proofs stop before the report's text is written.
   room in any hour that's left to walk it.
 - A village's cut-off hour is the first at which no chain of open roads joins it to a shelter. A shelter counts
   even if it's full or too far to walk to. Roads that carry nobody and shelters of capacity 0 don't.
+- Nobody whom the new plan shelters comes back to a place that they've left, including their own village.
 - The new plan asks for boats once for each village whose people aren't all sheltered, with the right number of
   people and the right cut-off hour. Its count of the vulnerable is right if they're the first to be sheltered.
 - Each reason for those boats is true. A shelter that's called full is full, and is the one that one more person
@@ -113,7 +116,8 @@ step's words, the proofs stop before the report's text is written.
 - That Python closes no road too early, on long forecasts that rise, fall and stay level.
 - That Python chooses the nearest shelter, ties included.
 - That among the plans that serve each rank as well, the new one takes the fewest steps with no hours in hand, then
-  with 1, and so on below the margin, and then costs the least in waiting and walking.
+  with 1, and so on below the margin, and then costs the least in waiting and walking, except that people stay
+  where the cheapest plan would bring them back to.
 - Who goes first in a replay's queue for a road or a shelter.
 - Decoding the JSON, which includes giving each name its standard spelling.
 - That a wider margin never gives a riskier plan.

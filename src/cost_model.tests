@@ -105,6 +105,19 @@ pub fn score(district: District, groups: [Group]) -> Score {
   total
 }
 
+// From each place, the group takes only the step by which it leaves there for the last time.
+pub fn staying_put(group: Group) -> Group {
+  places = [group.village] + group.legs.map(leg => leg.to)
+  var direct = Group { ..group, legs: [] }
+  while direct.destination() != group.destination() {
+    last_visit =
+      places.find_last_where(place => place == direct.destination()) else panic("it's there")
+    direct.legs.push(group.legs[last_visit])
+  }
+
+  direct
+}
+
 // Steps come in pairs. The second undoes the first, and has room for as many as have taken that.
 data Step { from: Int, to: Int, room: Int, cost: i128 }
 

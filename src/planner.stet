@@ -3,7 +3,7 @@ import ./cuts { Cut }
 import ./danger_rules
 import ./districts { District, PlaceId }
 import ./flows { Flow }
-import ./plans { Group, Outcome }
+import ./plans { Group, Leg, Outcome }
 import ./ranks { PlaceRanks, Rank }
 import ./replay
 import ./rules
@@ -23,7 +23,7 @@ pub fn best_outcome(district: District) -> Outcome {
   }
 
   flow = flows.solve(district)
-  outcome = replay.run(district, split_into_groups(district, flow))
+  outcome = replay.run(district, without_detours(split_into_groups(district, flow)))
 
   // Nothing is proved about the solver, so its cuts have to show that no plan could do better.
   if outcome.sheltered_count() != flow.cut.limit(district) { panic("the new plan isn't the best") }
@@ -91,6 +91,36 @@ fn split_into_groups(district: District, flow: Flow) -> List<Group> {
   }
 
   plan
+}
+
+// The cheapest flow may send people out to a village and back, as waiting there costs less. They
+// stay where they were instead. Groups whose journeys are then the same become one.
+fn without_detours(plan: [Group]) -> List<Group> {
+  claim every group in result { rules.never_comes_back(group) }
+
+  var journeys = Map<(PlaceId, List<Leg>), People>()
+  for group in plan {
+    journeys.get_or_insert((group.village, direct_legs(group)), 0) += group.people
+  }
+
+  journeys.map(((village, legs), people) => Group { village, people, legs })
+}
+
+fn direct_legs(group: Group) -> List<Leg> {
+  claim rules.never_comes_back(Group { ..group, legs: result })
+
+  var legs = List<Leg>()
+  for leg in group.legs {
+    if leg.to == group.village {
+      legs.clear()
+    } else if legs.find_where(earlier => earlier.to == leg.to) is some(first_visit) {
+      legs.truncate(first_visit + 1)
+    } else {
+      legs.push(leg)
+    }
+  }
+
+  legs
 }
 
 fn arrives_sooner(a: (Int, Group), b: (Int, Group)) -> Bool { a.0 < b.0 }

@@ -76,27 +76,68 @@ fn crowded_district(seed: u64) -> District {
   district
 }
 
+// Char's people have to reach Bazar at once, and queue there for a narrow lane. The other roads may
+// lead to a village to wait in, or on to the school.
+fn queue_district(seed: u64) -> District {
+  var rng = random.new(seed)
+  places: List<Place> = [
+    Place { name: "Char", is_village: true, residents: rng.between(8, 15) },
+    Place { name: "School", capacity: rng.between(8, 20) },
+    Place { name: "Bazar" },
+    Place { name: "Ghat" },
+    Place { name: "Para", is_village: true, residents: rng.below(3) },
+    Place { name: "Tola", is_village: true },
+  ]
+
+  var district = District { places, roads: [], last_hour: 16 }
+  add_road(edit district, "Char Road", ("Char", "Bazar"), 1, 15, closes_at: 1)
+  add_road(edit district, "Lane", ("School", if rng.chance(0.5) { "Bazar" } else { "Ghat" }), 1, 1)
+  for number in 0..rng.between(2, 6) {
+    ends = rng.sample(places[2..], 2)
+    between = (ends[0].name[..], ends[1].name[..])
+    add_road(edit district, "Road {number}", between, 1, rng.between(1, 9), rng.between(2, 20))
+  }
+
+  district
+}
+
+fn cheapest_plan(district: District) -> List<Group> {
+  split_into_groups(district, flows.solve(district))
+}
+
+fn one_by_one(groups: [Group]) -> List<Group> {
+  groups.flat_map(group => List.filled(group.people, Group { ..group, people: 1 }))
+}
+
+// The new plan has to be a plan with the model's best score, apart from the detours.
+fn expect_best(district: District) {
+  cheapest = cheapest_plan(district)
+  expect cost_model.score(district, cheapest) == cost_model.best_score(district)
+
+  sheltered = one_by_one(best_outcome(district).sheltered)
+  direct = one_by_one(cheapest.map(cost_model.staying_put))
+  expect sheltered.size == direct.size
+  for person in direct {
+    expect sheltered.count(other => other == person) == direct.count(other => other == person)
+  }
+}
+
 test "each rank gets what a slow model gives it, and no such plan costs less" (seed: u64) {
   small = random_district(seed, last_hour: Int(seed % 9))
-  for district in [small, crowded_district(seed), contested_district(seed)] {
-    expect cost_model.score(district, best_outcome(district).sheltered)
-      == cost_model.best_score(district)
+  for district in [small, crowded_district(seed), contested_district(seed), queue_district(seed)] {
+    expect_best(district)
   }
 }
 
 fn districts_with_margin(seed: u64) -> List<District> {
   small = random_district(seed, last_hour: Int(seed % 9))
-  [small, crowded_district(seed), contested_district(seed)].map(district => District {
-    ..district,
-    margin_hours: 1 + Int(seed % cost_model.widest_margin),
-  })
+  [small, crowded_district(seed), contested_district(seed), queue_district(seed)].map(
+    district => District { ..district, margin_hours: 1 + Int(seed % cost_model.widest_margin) }
+  )
 }
 
 test "ranks come first, then the hours in hand, and then costs, as in a slow model" (seed: u64) {
-  for district in districts_with_margin(seed) {
-    expect cost_model.score(district, best_outcome(district).sheltered)
-      == cost_model.best_score(district)
-  }
+  for district in districts_with_margin(seed) { expect_best(district) }
 }
 
 test "a margin costs no rank a place, and is kept whenever that allows" (seed: u64) {
@@ -109,7 +150,7 @@ test "a margin costs no rank a place, and is kept whenever that allows" (seed: u
     within_margin = cost_model.best_score(district, may_be_tight: false)
     if within_margin.sheltered_by_rank == score.sheltered_by_rank {
       expect sheltered.all(group => not group.legs.any(leg => leg.is_tight(district)))
-      expect score == within_margin
+      expect cost_model.score(district, cheapest_plan(district)) == within_margin
     }
   }
 }
@@ -153,31 +194,6 @@ test "one tight step outweighs the longest walk" {
     == [samples.group(district, "North", 100, [(0, "Highway", "School")])]
 }
 
-// Char's people have to reach Bazar at once, and queue there for a narrow lane. The other roads may
-// lead to a village to wait in, or on to the school.
-fn queue_district(seed: u64) -> District {
-  var rng = random.new(seed)
-  places: List<Place> = [
-    Place { name: "Char", is_village: true, residents: rng.between(8, 15) },
-    Place { name: "School", capacity: rng.between(8, 20) },
-    Place { name: "Bazar" },
-    Place { name: "Ghat" },
-    Place { name: "Para", is_village: true, residents: rng.below(3) },
-    Place { name: "Tola", is_village: true },
-  ]
-
-  var district = District { places, roads: [], last_hour: 16, margin_hours: rng.below(4) }
-  add_road(edit district, "Char Road", ("Char", "Bazar"), 1, 15, closes_at: 1)
-  add_road(edit district, "Lane", ("School", if rng.chance(0.5) { "Bazar" } else { "Ghat" }), 1, 1)
-  for number in 0..rng.between(2, 6) {
-    ends = rng.sample(places[2..], 2)
-    between = (ends[0].name[..], ends[1].name[..])
-    add_road(edit district, "Road {number}", between, 1, rng.between(1, 9), rng.between(2, 20))
-  }
-
-  district
-}
-
 test "no route comes back to a place that it has left" (seed: u64) {
   for district in districts_with_margin(seed) + [queue_district(seed)] {
     for group in best_outcome(district).sheltered {
@@ -185,6 +201,25 @@ test "no route comes back to a place that it has left" (seed: u64) {
       expect Set.of(visited).size == visited.size
     }
   }
+}
+
+test "detours that repeat or lead home are all dropped, and like journeys are joined" {
+  var district = fork()
+  add_road(edit district, "Path", ("North", "South"), 1, 100)
+  wandering = samples.group(district, "North", 5, [
+    (0, "North Lane", "Bazar"),
+    (1, "South Lane", "South"),
+    (2, "Path", "North"),
+    (3, "North Lane", "Bazar"),
+    (4, "South Lane", "South"),
+    (5, "South Lane", "Bazar"),
+    (6, "South Lane", "South"),
+    (7, "South Lane", "Bazar"),
+    (8, "Dyke", "School"),
+  ])
+
+  plan = [wandering, samples.to_school("North", 7, 3, 8)]
+  expect without_detours(plan) == [samples.to_school("North", 12, 3, 8)]
 }
 
 // How many of 100 people take a wide road that's 10 hours longer, to avoid a queue for one that
@@ -209,9 +244,10 @@ test "10 hours of walking count as much as 20 at home, or 13 and a third at the 
 }
 
 test "the new plan is valid as written, and its replay changes nothing" (seed: u64) {
-  var district = each(random_district(seed, last_hour: 10), contested_district(seed))
+  var district =
+    each(random_district(seed, last_hour: 10), contested_district(seed), queue_district(seed))
   district.margin_hours = each(0, 2)
-  plan = split_into_groups(district, flows.solve(district))
+  plan = without_detours(cheapest_plan(district))
   expect validation.first_violation(district, plan) is none
 
   outcome = replay.run(district, plan)
