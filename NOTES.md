@@ -17,7 +17,7 @@ None.
    rank and the earlier ones together than the new plan does.
 10. Each reason for a boat is true, and a shelter that's called full is full.
 11. A step is marked tight exactly when it misses the margin.
-12. With no margin, or a margin of 0, no step is tight, and ranks and costs alone choose the new plan.
+12. With no margin, or a margin of 0, no step is tight, and hours in hand play no part in choosing the new plan.
 13. A margin costs no rank a place, so nobody is left to the boats for its sake.
 14. A wider margin never gives a riskier plan. For each number of hours in hand below the narrower margin, both
     plans have the same number of such steps.
@@ -69,4 +69,6 @@ None.
 - A name is read without the spaces at its ends, and in Unicode's form NFC, so it doesn't matter how a keyboard
   encodes ড় or ো. Otherwise names have to match exactly, even in capitals and invisible marks. They sort by code
   point, so Z comes before a.
+- The districts of 900 places in slow/large_districts.py have to take under a minute with any margin up to 6. A wider
+  margin, or a forecast of over 72 hours, may take longer.
 - A scenario is refused if (places + roads) × (last hour + 2) is over 2^29, which is beyond the flow solver.

@@ -42,10 +42,26 @@ The whole report for that made-up district is in [examples/jamuna.txt](examples/
 command reads standard input. It exits with 0 after a report, even if boats are needed, 1 for a mistake in the
 scenario, 2 for a wrong argument or an unreadable file, 3 if output was lost, and 4 if the Python module failed.
 
-With a 72-hour forecast and too little room, 225 places take about a second, and 900 places with 800,000 people
-15 to 55, with or without a margin. With room for everyone, those 900 take a few seconds, or up to 20 with a wide
-margin. Time and memory grow with the last hour: 225 places and 9,999 hours take about 1 GB and 15 seconds, or 25
-with a margin, or 40 with too little room.
+## How long it takes
+
+These were measured with one run at a time, which uses one core. The *crowded grid* has 900 places, 2,581 roads, few
+shelters and about 1.3 million people. The others are grids with fewer roads and more shelters. test/audit.py makes
+them all, and slow/large_districts.py times and audits those of 900 places and 72 hours, with each margin up to 6.
+
+| District | Forecast | Margin | Seconds | Memory |
+|-|-|-|-|-|
+| The crowded grid, seeds 0, 1 and 2 | 72 hours | 0 or 6 | 7 to 11 | 90 MB |
+| The same | 72 hours | 65,535 | 13 to 17 | 90 MB |
+| The crowded grid, seed 0 | 10 days | 0 or 6 | 10 | 180 MB |
+| The same | 10 days | 24 | 13 | 210 MB |
+| The same | 10 days | 65,535 | 131 | 210 MB |
+| 900 places and 1,740 roads, two districts | 72 hours | 0 or 6 | 2 to 6 | 45 MB |
+| 225 places and 420 roads | 72 hours | 0 or 6 | 0.5 | 12 MB |
+
+Other districts of the same size can take longer, above all where people queue for many hours. A wide margin with a
+long forecast is slowest, as the plan is reworked for each number of hours in hand: 225 places, 9,999 hours and a
+margin of 65,535 took 1 GB, and were stopped after nearly ten minutes. Memory grows with roads times hours, and the
+limit on size in NOTES.md doesn't keep it within what a machine has.
 
 ## A scenario
 
@@ -122,6 +138,7 @@ step's words, the proofs stop before the report's text is written.
 - Decoding the JSON, which includes giving each name its standard spelling.
 - That a wider margin never gives a riskier plan.
 - That a margin of 0 leaves the report as it is without one.
+- That each district that the scripts generate, of up to 900 places and 72 hours, takes under a minute.
 - That a run ends and passes the checks above, and which code it exits with.
 - That the new plan is valid as written, and leaves at home everyone who needs a boat.
 - That the printed report says what was found, in the right order. On generated districts, with and without a margin,
