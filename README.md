@@ -45,8 +45,8 @@ scenario, 2 for a wrong argument or an unreadable file, 3 if output was lost, an
 ## How long it takes
 
 These were measured with one run at a time, which uses one core. The *crowded grid* has 900 places, 2,581 roads, few
-shelters and about 1.3 million people. The others are grids with fewer roads and more shelters. test/audit.py makes
-them all, and slow/large_districts.py times and audits those of 900 places and 72 hours, with each margin up to 6.
+shelters and about 1.3 million people. The others are grids with fewer roads and more shelters. test/audit.py draws
+the maps, and slow/large_districts.py times and audits those of 900 places for 72 hours, with each margin up to 6.
 
 | District | Forecast | Margin | Seconds | Memory |
 |-|-|-|-|-|
