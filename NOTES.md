@@ -9,19 +9,18 @@ None.
 3. No road is given more people in an hour than it carries.
 4. Every person is counted exactly once, as sheltered or as needing a boat.
 5. Everyone who is counted as sheltered has a route that they can really walk, from home to the shelter.
-6. No valid plan shelters more people than the new one, so it never shelters fewer than a valid old one.
+6. No valid plan shelters more people than the new one, either in all or of any rank and the earlier ones together.
+   That includes a valid old plan, and plans that miss the margin. So nobody loses a place to someone of a later
+   rank, or is left to the boats for the margin's sake.
 7. The plans are made for the scenario's own people, capacities and roads, and Python's closing hours.
 8. A replay never makes a plan look worse than it is. A valid plan happens as written, and in any other, only a
    full road delays people, and only a closed road or a full shelter stops them.
-9. Nobody loses a place to someone of a later rank. For every rank, no valid plan shelters more people of that
-   rank and the earlier ones together than the new plan does.
-10. Each reason for a boat is true, and a shelter that's called full is full.
-11. A step is marked tight exactly when it misses the margin.
-12. With no margin, or a margin of 0, no step is tight, and hours in hand play no part in choosing the new plan.
-13. A margin costs no rank a place, so nobody is left to the boats for its sake.
-14. A wider margin never gives a riskier plan. For each number of hours in hand below the narrower margin, both
+9. Each reason for a boat is true, and a shelter that's called full is full.
+10. A step is marked tight exactly when it misses the margin. With no margin, or a margin of 0, none does, and hours
+    in hand play no part in choosing the new plan.
+11. A wider margin never gives a riskier plan. For each number of hours in hand below the narrower margin, both
     plans have the same number of such steps.
-15. No route in the new plan comes back to a place that it has left.
+12. No route in the new plan comes back to a place that it has left.
 
 ## Other rules
 - legacy/flood_routes.py, which was written as a stand-in, is accepted as the planners' older module.
@@ -37,15 +36,13 @@ None.
 - A village is cut off at the first hour, up to and including the forecast's last, when no chain of open roads,
   however long, joins it to a shelter. For this, a road is closed from its closing hour on. Here and in the reasons
   for boats, roads that carry nobody and shelters of capacity 0 don't count.
-- A village can't have more vulnerable people than people. They walk like everyone else, and are the first of
-  their village to be sheltered.
+- A village can't have more vulnerable people than people. They are the first of their village to be sheltered.
 - People rank in this order: the vulnerable of cut-off villages, with a rank for each cut-off hour, earliest first;
   the others of those villages, likewise; the vulnerable of all other villages; everyone else. The new plan
   shelters as many as it can of each rank in turn. Villages of one rank aren't promised equal shares.
 - A step's hours in hand are its road's closing hour less the hour when the step ends. It misses the margin if they're
   fewer than `margin_hours`, and then ends in " (tight)" in both plans' departures. Roads that aren't listed as
   closing need no margin, and nor does the forecast's end.
-  Closing hours, cut-off hours, ranks, reasons for boats and the old plan all go by the hours when roads really close.
 - Among the plans that serve each rank best, the new one takes the fewest steps with no hours in hand, counting each
   once for each person who takes it. Among those it takes the fewest with 1 hour in hand, and so on, up to one less
   than the margin. So it keeps the margin whenever one of those plans does, however far people then walk or wait, and
@@ -53,7 +50,7 @@ None.
 - Among the plans that are still tied, the new one keeps down the hours spent outside a shelter. An hour in a village
   counts 2, one at the roadside 3, and one of walking 4.
 - Wherever the cheapest plan would bring people back to a place that they've left, they stay there instead, and go
-  on from it at the same hour, though waiting there may cost more. They still wait in a village that's on their way.
+  on from it at the same hour, though waiting there may cost more.
 - In the new plan, whoever needs a boat stays at home. The reason is the first of these that fits:
   - "no route in time": even on empty roads, nobody from there could walk to a shelter.
   - "School is full": one more person could, with every planned journey unchanged. It names the shelter that they
