@@ -45,7 +45,7 @@ scenario, 2 for a wrong argument or an unreadable file, 3 if output was lost, an
 ## How long it takes
 
 These were measured with one run at a time, which uses one core. The *crowded grid* has 900 places, 2,581 roads, few
-shelters and about 1.3 million people. The others are grids with fewer roads and more shelters. test/audit.py draws
+shelters and about 1.3 million people. The others are grids with fewer roads and more shelters. test/audit/ draws
 the maps, and slow/large_districts.py times and audits those of 900 places for 72 hours, with each margin up to 6.
 
 | District | Forecast | Margin | Seconds | Memory |
@@ -142,5 +142,5 @@ step's words, the proofs stop before the report's text is written.
 - That a run ends and passes the checks above, and which code it exits with.
 - That the new plan is valid as written, and leaves at home everyone who needs a boat.
 - That the printed report says what was found, in the right order. On generated districts, with and without a margin,
-  test/audit.py checks the printed closing hours, routes, tight marks, arrivals, headcounts and cut-off hours, and the
+  test/audit/ checks the printed closing hours, routes, tight marks, arrivals, headcounts and cut-off hours, and the
   new plan's reasons for boats and counts of the vulnerable.

@@ -5,7 +5,8 @@ from pathlib import Path
 
 sys.dont_write_bytecode = True
 sys.path.insert(0, str(Path(__file__).parent.parent / "test"))
-from audit import audit_margins, crowded_grid, district, steady_river
+from audit.districts import crowded_grid, district, steady_river
+from audit.runs import audit_margins
 
 for seed in range(3):
     audit_margins(crowded_grid(seed), range(7))

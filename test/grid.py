@@ -3,6 +3,7 @@
 import sys
 
 sys.dont_write_bytecode = True
-from audit import audit, crowded_grid
+from audit.districts import crowded_grid
+from audit.runs import audit
 
 audit(crowded_grid(seed=0, margin=1))

@@ -3,6 +3,7 @@
 import sys
 
 sys.dont_write_bytecode = True
-from audit import audit, district, steady_river
+from audit.districts import district, steady_river
+from audit.runs import audit
 
 audit(district(seed=0, side=30, last_hour=72, river=steady_river))

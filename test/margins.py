@@ -3,7 +3,8 @@
 import sys
 
 sys.dont_write_bytecode = True
-from audit import audit, audit_margins, district, steady_river, uneven_river
+from audit.districts import district, steady_river, uneven_river
+from audit.runs import audit, audit_margins
 
 for river in [steady_river, uneven_river]:
     for seed in range(30):

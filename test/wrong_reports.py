@@ -4,7 +4,9 @@ import re
 import sys
 
 sys.dont_write_bytecode = True
-from audit import audit_report, district, run, steady_river
+from audit.checks import audit_report
+from audit.districts import district, steady_river
+from audit.runs import run
 
 REASONS = ["no route in time", "the roads are full", "Nowhere is full"]
 

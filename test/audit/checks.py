@@ -1,28 +1,11 @@
-#!/usr/bin/env python3
-"""Runs the built command on generated districts, and checks the rules against what it prints."""
+"""Checks a printed report against the rules, by working from the scenario alone."""
 import heapq
-import json
 import math
-import os
-import random
 import re
-import subprocess
 from collections import Counter, defaultdict
 from fractions import Fraction
 
-
-def steady_river(_rng, last_hour):
-    return [{"hour": 0, "level_m": 19}, {"hour": last_hour, "level_m": 22}]
-
-
-def uneven_river(rng, last_hour):
-    """Readings that are mostly an hour apart, with level stretches and falls."""
-    hours = [0] + [hour for hour in range(1, last_hour) if rng.random() < 0.7] + [last_hour]
-    forecast, level_cm = [], 1900
-    for hour in hours:
-        forecast.append({"hour": hour, "level_m": level_cm / 100})
-        level_cm += rng.choice([0, -rng.randint(1, 60), rng.randint(1, 90), rng.randint(1, 90)])
-    return forecast
+from .reports import count_arrivals, number, table
 
 
 def flood_time(forecast, road):
@@ -36,44 +19,6 @@ def flood_time(forecast, road):
         if before < 0 <= after
     ]
     return min(crossings, default=None)
-
-
-def generate(rng, side, forecast):
-    """A square grid of places beside the river."""
-    scenario = {"forecast": forecast, "villages": [], "shelters": [], "junctions": [], "roads": []}
-    largest_village = rng.choice([100, 3000]) if side < 10 else 3000
-    for x in range(side):
-        for y in range(side):
-            name, kind = f"P{x}-{y}", rng.random()
-            if kind < 0.55:
-                scenario["villages"].append({"name": name, "people": rng.randint(0, largest_village)})
-            elif kind < 0.7:
-                scenario["shelters"].append({"name": name, "capacity": rng.randint(0, 10000)})
-            else:
-                scenario["junctions"].append(name)
-
-            for to_x, to_y in [(x + 1, y), (x, y + 1)]:
-                if to_x < side and to_y < side:
-                    scenario["roads"].append({
-                        "name": f"R{len(scenario['roads'])}",
-                        "from": name,
-                        "to": f"P{to_x}-{to_y}",
-                        "hours": rng.randint(1, 3),
-                        "people_per_hour": rng.randint(0, 500),
-                        "floods_at_m": rng.randint(1880, 2250) / 100,
-                    })
-    return scenario
-
-
-def table(text, title):
-    """The rows of the first table with this title, with each cell that is a number as an int."""
-    block = next(block for block in text.split("\n\n") if block.startswith(title))
-    rows = [re.split(r"  +", line.strip()) for line in block.splitlines()[2:]]
-    return [[number(cell) if re.fullmatch(r"[\d,]+", cell) else cell for cell in row] for row in rows]
-
-
-def number(cell):
-    return int(cell.split(" of ")[0].replace(",", ""))
 
 
 def walk(scenario, departures):
@@ -184,13 +129,6 @@ def first_shelter(village, shelters, exits, last_hour, traffic):
     return None
 
 
-def count_arrivals(text, column):
-    counts = Counter()
-    for row in table(text, "Arrivals"):
-        counts[row[column]] += row[2]
-    return counts
-
-
 def audit_danger(scenario, old_text, new_text):
     """Works out the cut-off villages and the new plan's boats again."""
     shelters, exits = usable_map(scenario)
@@ -240,89 +178,3 @@ def audit_report(scenario, report):
     assert new[0] >= old[0], "the new plan shelters fewer people"
     audit_danger(scenario, old_text, new_text)
     audit_directions(new_text)
-
-
-def run(scenario):
-    """Returns the report, which has to take under a minute. That's processor time, as scripts run side by side."""
-    before = os.times()
-    report = subprocess.check_output([os.environ["PROGRAM"]], input=json.dumps(scenario), text=True)
-    after = os.times()
-    seconds = after.children_user + after.children_system - before.children_user - before.children_system
-    print(f"  {seconds:.1f} seconds")
-    assert seconds < 60, f"planning took {seconds:.0f} seconds"
-    return report
-
-
-def district(seed, side, last_hour, river, room_percent=100, margin=0):
-    print(f"seed {seed}, {side * side} places, {last_hour} hours, {river.__name__}, margin {margin}")
-    rng = random.Random(seed)
-    scenario = generate(rng, side, river(rng, last_hour))
-    for village in scenario["villages"]:
-        village["vulnerable"] = rng.choice([0, village["people"], rng.randint(0, village["people"])])
-    for shelter in scenario["shelters"]:
-        shelter["capacity"] = shelter["capacity"] * room_percent // 100
-    if margin:
-        scenario["margin_hours"] = margin
-    return scenario
-
-
-def crowded_grid(seed, margin=0):
-    """The grid from REVIEWS.md, which has 900 places, 2,581 roads and few shelters."""
-    print(f"seed {seed}, the crowded grid, margin {margin}")
-    rng = random.Random(seed)
-    scenario = {"forecast": steady_river(rng, 72), "margin_hours": margin, "villages": [], "shelters": [], "roads": []}
-    for x in range(30):
-        for y in range(30):
-            name = f"P{x}-{y}"
-            if rng.random() < 1 / 60:
-                scenario["shelters"].append({"name": name, "capacity": rng.randint(40_000, 120_000)})
-            else:
-                people = rng.randint(100, 3000)
-                scenario["villages"].append({"name": name, "people": people, "vulnerable": people // 5})
-
-            for to_x, to_y in [(x + 1, y), (x, y + 1), (x + 1, y + 1)]:
-                if to_x < 30 and to_y < 30:
-                    scenario["roads"].append({
-                        "name": f"R{len(scenario['roads'])}",
-                        "from": name,
-                        "to": f"P{to_x}-{to_y}",
-                        "hours": rng.randint(1, 3),
-                        "people_per_hour": rng.randint(50, 500),
-                        "floods_at_m": rng.randint(2000, 2300) / 100,
-                    })
-    return scenario
-
-
-def audit(scenario):
-    """Returns whether the old plan shelters anyone and is valid as written."""
-    report = run(scenario)
-    audit_report(scenario, report)
-    return table(report, "Plans for")[0][1] > 0 and "It is valid as written." in report
-
-
-def audit_margins(scenario, margins):
-    """Audits the district with each margin, narrowest first, and checks that none gives a riskier plan."""
-    roads = {road["name"]: (road["hours"], flood_time(scenario["forecast"], road)) for road in scenario["roads"]}
-    narrower, narrower_steps = 0, Counter()
-    for margin in margins:
-        print(f"  margin {margin}")
-        with_margin = scenario | {"margin_hours": margin}
-        report = run(with_margin)
-        audit_report(with_margin, report)
-
-        _, _, traffic = walk(with_margin, table(report.split("NEW PLAN")[1], "Departures"))
-        steps = Counter()
-        for (name, start), people in traffic.items():
-            hours, flooded_at = roads[name]
-            if flooded_at is not None:
-                steps[int(flooded_at) - start - hours] += people
-        for in_hand in range(narrower):
-            assert steps[in_hand] == narrower_steps[in_hand], f"the steps with {in_hand} hours in hand have changed"
-        narrower, narrower_steps = margin, steps
-
-
-if __name__ == "__main__":
-    for river in [steady_river, uneven_river]:
-        districts = (district(seed, side=2 + seed % 4, last_hour=1 + seed % 23, river=river) for seed in range(100))
-        assert set(map(audit, districts)) == {True, False}, "the districts should have both valid and invalid old plans"
-    audit(district(seed=1, side=30, last_hour=72, river=steady_river, room_percent=30))
