@@ -5,10 +5,8 @@ from pathlib import Path
 
 sys.dont_write_bytecode = True
 sys.path.insert(0, str(Path(__file__).parent.parent / "test"))
-from audit.districts import crowded_grid, district, steady_river
+from audit.districts import LARGE
 from audit.runs import audit_margins
 
-for seed in range(3):
-    audit_margins(crowded_grid(seed), range(7))
-audit_margins(district(seed=0, side=30, last_hour=72, river=steady_river), range(7))
-audit_margins(district(seed=1, side=30, last_hour=72, river=steady_river, room_percent=30), range(7))
+for district in LARGE:
+    audit_margins(district, range(7))

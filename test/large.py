@@ -1,9 +1,13 @@
 #!/usr/bin/env python3
-"""Audits the built command on a district of 900 places, beside the other scripts."""
+"""Audits four runs on districts of 900 places, side by side. slow/large_districts.py has the rest."""
 import sys
+from concurrent.futures import ProcessPoolExecutor
 
 sys.dont_write_bytecode = True
-from audit.districts import district, steady_river
-from audit.runs import audit
+from audit.districts import CROWDED, ROOMY, SHORT_OF_ROOM
+from audit.runs import audited_report
 
-audit(district(seed=0, side=30, last_hour=72, river=steady_river))
+if __name__ == "__main__":
+    with ProcessPoolExecutor() as pool:
+        districts = [CROWDED[0].with_margin(1), ROOMY, SHORT_OF_ROOM, SHORT_OF_ROOM.with_margin(6)]
+        list(pool.map(audited_report, districts))

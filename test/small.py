@@ -1,12 +1,18 @@
 #!/usr/bin/env python3
-"""Audits the built command on generated districts that have no margin."""
+"""Audits the built command on small districts that have no margin."""
 import sys
 
 sys.dont_write_bytecode = True
-from audit.districts import district, steady_river, uneven_river
-from audit.runs import audit
+from audit.districts import small_grid, steady_river, uneven_river
+from audit.reports import table
+from audit.runs import audited_report
+
+
+def has_working_old_plan(report):
+    old_sheltered = table(report, "Plans for")[0][1]
+    return old_sheltered > 0 and "It is valid as written." in report
+
 
 for river in [steady_river, uneven_river]:
-    districts = (district(seed, side=2 + seed % 4, last_hour=1 + seed % 23, river=river) for seed in range(100))
-    assert set(map(audit, districts)) == {True, False}, "the districts should have both valid and invalid old plans"
-audit(district(seed=1, side=30, last_hour=72, river=steady_river, room_percent=30))
+    reports = [audited_report(small_grid(seed, river)) for seed in range(100)]
+    assert set(map(has_working_old_plan, reports)) == {True, False}, "there should be valid and invalid old plans"

@@ -5,8 +5,8 @@ import sys
 
 sys.dont_write_bytecode = True
 from audit.checks import audit_report
-from audit.districts import district, steady_river
-from audit.runs import run
+from audit.districts import District, mixed_grid, steady_river
+from audit.runs import audited_report
 
 REASONS = ["no route in time", "the roads are full", "Nowhere is full"]
 
@@ -25,8 +25,7 @@ lane = {
     "shelters": [{"name": "School", "capacity": 400}],
     "roads": [{"name": "Lane", "from": "Char", "to": "School", "hours": 1, "people_per_hour": 100, "floods_at_m": 19.3}],
 }
-report = run(lane)
-audit_report(lane, report)
+report = audited_report(District("one lane", lane))
 for wrong in ["40  hour 9   the roads are full", "40  hour 3   School is full", "0  hour 3   the roads are full"]:
     expect_refused(lane, report.replace("40  hour 3   the roads are full", wrong), f'"{wrong}"')
 
@@ -58,9 +57,10 @@ def wrong_tables(block):
 for margin in [0, 2]:
     all_boats = ""
     for seed in range(12):
-        scenario = district(seed, side=3, last_hour=12, river=steady_river, room_percent=30, margin=margin)
-        report = run(scenario)
-        audit_report(scenario, report)
+        district = mixed_grid(seed, side=3, last_hour=12, river=steady_river, room_percent=30)
+        if margin:
+            district = district.with_margin(margin)
+        scenario, report = district.scenario, audited_report(district)
         blocks = report.split("\n\n")
         cut_off = next(at for at, block in enumerate(blocks) if block.startswith("Villages cut off"))
         for at in [cut_off, len(blocks) - 1]:

@@ -53,6 +53,18 @@ def walk(scenario, departures):
     return arrived, stranded, traffic
 
 
+def steps_by_hours_in_hand(scenario, report):
+    """Counts the new plan's steps on roads that close, once for each person who takes them."""
+    roads = {road["name"]: (road["hours"], flood_time(scenario["forecast"], road)) for road in scenario["roads"]}
+    _, _, traffic = walk(scenario, table(report.split("NEW PLAN")[1], "Departures"))
+    steps = Counter()
+    for (name, start), people in traffic.items():
+        hours, flooded_at = roads[name]
+        if flooded_at is not None:
+            steps[int(flooded_at) - start - hours] += people
+    return steps
+
+
 def audit_plan(scenario, text, boats):
     """Checks one plan's tables. Returns how many are sheltered, and how many need a boat.
 

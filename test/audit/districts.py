@@ -1,5 +1,20 @@
 """Draws districts. The same seed always gives the same district."""
 import random
+from itertools import product
+from typing import NamedTuple
+
+EAST, NORTH, NORTHEAST = (1, 0), (0, 1), (1, 1)
+
+
+class District(NamedTuple):
+    name: str
+    scenario: dict
+
+    def with_margin(self, hours):
+        return District(self.name, self.scenario | {"margin_hours": hours})
+
+    def __str__(self):
+        return f"{self.name}, margin {self.scenario.get('margin_hours', 'left out')}"
 
 
 def steady_river(_rng, last_hour):
@@ -16,68 +31,71 @@ def uneven_river(rng, last_hour):
     return forecast
 
 
-def generate(rng, side, forecast):
-    """A square grid of places beside the river."""
-    scenario = {"forecast": forecast, "villages": [], "shelters": [], "junctions": [], "roads": []}
-    largest_village = rng.choice([100, 3000]) if side < 10 else 3000
-    for x in range(side):
-        for y in range(side):
-            name, kind = f"P{x}-{y}", rng.random()
-            if kind < 0.55:
-                scenario["villages"].append({"name": name, "people": rng.randint(0, largest_village)})
-            elif kind < 0.7:
-                scenario["shelters"].append({"name": name, "capacity": rng.randint(0, 10000)})
-            else:
-                scenario["junctions"].append(name)
+def grid(rng, side, add_place, directions, people_per_hour, flood_cm):
+    """A square of places, each with a road to its neighbor in each direction.
 
-            for to_x, to_y in [(x + 1, y), (x, y + 1)]:
-                if to_x < side and to_y < side:
-                    scenario["roads"].append({
-                        "name": f"R{len(scenario['roads'])}",
-                        "from": name,
-                        "to": f"P{to_x}-{to_y}",
-                        "hours": rng.randint(1, 3),
-                        "people_per_hour": rng.randint(0, 500),
-                        "floods_at_m": rng.randint(1880, 2250) / 100,
-                    })
+    `add_place` draws a place and lists it in the scenario. The last two are the least and the most for a road.
+    """
+    scenario = {"villages": [], "shelters": [], "junctions": [], "roads": []}
+    for x, y in product(range(side), repeat=2):
+        add_place(scenario, f"P{x}-{y}")
+        for east, north in directions:
+            if x + east < side and y + north < side:
+                scenario["roads"].append({
+                    "name": f"R{len(scenario['roads'])}",
+                    "from": f"P{x}-{y}",
+                    "to": f"P{x + east}-{y + north}",
+                    "hours": rng.randint(1, 3),
+                    "people_per_hour": rng.randint(*people_per_hour),
+                    "floods_at_m": rng.randint(*flood_cm) / 100,
+                })
     return scenario
 
 
-def district(seed, side, last_hour, river, room_percent=100, margin=0):
-    print(f"seed {seed}, {side * side} places, {last_hour} hours, {river.__name__}, margin {margin}")
+def mixed_grid(seed, side, last_hour, river, room_percent=100):
+    """Villages, junctions and many small shelters. Some roads are under water from the start."""
     rng = random.Random(seed)
-    scenario = generate(rng, side, river(rng, last_hour))
+    forecast = river(rng, last_hour)
+    largest_village = rng.choice([100, 3000]) if side < 10 else 3000
+
+    def add_place(scenario, name):
+        kind = rng.random()
+        if kind < 0.55:
+            scenario["villages"].append({"name": name, "people": rng.randint(0, largest_village)})
+        elif kind < 0.7:
+            scenario["shelters"].append({"name": name, "capacity": rng.randint(0, 10000) * room_percent // 100})
+        else:
+            scenario["junctions"].append(name)
+
+    scenario = grid(rng, side, add_place, [EAST, NORTH], people_per_hour=(0, 500), flood_cm=(1880, 2250))
     for village in scenario["villages"]:
         village["vulnerable"] = rng.choice([0, village["people"], rng.randint(0, village["people"])])
-    for shelter in scenario["shelters"]:
-        shelter["capacity"] = shelter["capacity"] * room_percent // 100
-    if margin:
-        scenario["margin_hours"] = margin
-    return scenario
+    name = f"seed {seed}, {side * side} places, {last_hour} hours, {river.__name__}, {room_percent}% room"
+    return District(name, scenario | {"forecast": forecast})
 
 
-def crowded_grid(seed, margin=0):
-    """The grid from REVIEWS.md, which has 900 places, 2,581 roads and few shelters."""
-    print(f"seed {seed}, the crowded grid, margin {margin}")
+def small_grid(seed, river):
+    """From 4 to 25 places, and from 1 to 23 hours."""
+    return mixed_grid(seed, side=2 + seed % 4, last_hour=1 + seed % 23, river=river)
+
+
+def crowded_grid(seed):
+    """900 places, 2,581 roads and few shelters, so that people queue for many hours."""
     rng = random.Random(seed)
-    scenario = {"forecast": steady_river(rng, 72), "margin_hours": margin, "villages": [], "shelters": [], "roads": []}
-    for x in range(30):
-        for y in range(30):
-            name = f"P{x}-{y}"
-            if rng.random() < 1 / 60:
-                scenario["shelters"].append({"name": name, "capacity": rng.randint(40_000, 120_000)})
-            else:
-                people = rng.randint(100, 3000)
-                scenario["villages"].append({"name": name, "people": people, "vulnerable": people // 5})
 
-            for to_x, to_y in [(x + 1, y), (x, y + 1), (x + 1, y + 1)]:
-                if to_x < 30 and to_y < 30:
-                    scenario["roads"].append({
-                        "name": f"R{len(scenario['roads'])}",
-                        "from": name,
-                        "to": f"P{to_x}-{to_y}",
-                        "hours": rng.randint(1, 3),
-                        "people_per_hour": rng.randint(50, 500),
-                        "floods_at_m": rng.randint(2000, 2300) / 100,
-                    })
-    return scenario
+    def add_place(scenario, name):
+        if rng.random() < 1 / 60:
+            scenario["shelters"].append({"name": name, "capacity": rng.randint(40_000, 120_000)})
+        else:
+            people = rng.randint(100, 3000)
+            scenario["villages"].append({"name": name, "people": people, "vulnerable": people // 5})
+
+    scenario = grid(rng, 30, add_place, [EAST, NORTH, NORTHEAST], people_per_hour=(50, 500), flood_cm=(2000, 2300))
+    return District(f"seed {seed}, the crowded grid", scenario | {"forecast": steady_river(rng, 72)})
+
+
+# The districts of 900 places and 72 hours.
+CROWDED = [crowded_grid(seed) for seed in range(3)]
+ROOMY = mixed_grid(seed=0, side=30, last_hour=72, river=steady_river)
+SHORT_OF_ROOM = mixed_grid(seed=1, side=30, last_hour=72, river=steady_river, room_percent=30)
+LARGE = [*CROWDED, ROOMY, SHORT_OF_ROOM]

@@ -4,44 +4,36 @@ import os
 import subprocess
 from collections import Counter
 
-from .checks import audit_report, flood_time, walk
-from .reports import table
+from .checks import audit_report, steps_by_hours_in_hand
 
 
 def run(scenario):
-    """Returns the report, which has to take under a minute. That's processor time, as scripts run side by side."""
+    """Returns the report and the seconds that it took. That's processor time, as runs go on side by side."""
     before = os.times()
     report = subprocess.check_output([os.environ["PROGRAM"]], input=json.dumps(scenario), text=True)
     after = os.times()
-    seconds = after.children_user + after.children_system - before.children_user - before.children_system
-    print(f"  {seconds:.1f} seconds")
-    assert seconds < 60, f"planning took {seconds:.0f} seconds"
-    return report
+    return report, after.children_user + after.children_system - before.children_user - before.children_system
 
 
-def audit(scenario):
-    """Returns whether the old plan shelters anyone and is valid as written."""
-    report = run(scenario)
-    audit_report(scenario, report)
-    return table(report, "Plans for")[0][1] > 0 and "It is valid as written." in report
+def audited_report(district):
+    """Returns the district's report, which has to take under a minute and keep every rule."""
+    try:
+        report, seconds = run(district.scenario)
+        print(f"{district}: {seconds:.1f} seconds", flush=True)
+        assert seconds < 60, f"planning took {seconds:.0f} seconds"
+        audit_report(district.scenario, report)
+        return report
+    except Exception as error:
+        error.add_note(f"The district was {district}.")
+        raise
 
 
-def audit_margins(scenario, margins):
+def audit_margins(district, margins):
     """Audits the district with each margin, narrowest first, and checks that none gives a riskier plan."""
-    roads = {road["name"]: (road["hours"], flood_time(scenario["forecast"], road)) for road in scenario["roads"]}
     narrower, narrower_steps = 0, Counter()
     for margin in margins:
-        print(f"  margin {margin}")
-        with_margin = scenario | {"margin_hours": margin}
-        report = run(with_margin)
-        audit_report(with_margin, report)
-
-        _, _, traffic = walk(with_margin, table(report.split("NEW PLAN")[1], "Departures"))
-        steps = Counter()
-        for (name, start), people in traffic.items():
-            hours, flooded_at = roads[name]
-            if flooded_at is not None:
-                steps[int(flooded_at) - start - hours] += people
+        wider = district.with_margin(margin)
+        steps = steps_by_hours_in_hand(wider.scenario, audited_report(wider))
         for in_hand in range(narrower):
-            assert steps[in_hand] == narrower_steps[in_hand], f"the steps with {in_hand} hours in hand have changed"
+            assert steps[in_hand] == narrower_steps[in_hand], f"{wider}: the steps with {in_hand} hours in hand changed"
         narrower, narrower_steps = margin, steps
