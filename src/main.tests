@@ -48,60 +48,21 @@ test "a village that's cut off from the start needs boats in both plans" with sc
 }
 
 fn case_file(name: Str) -> Text {
-  (_, contents) = cases.first_where(file => file.0 == name) else panic("no such case")
+  (_, contents) = cases.first_where(file => file.0 == name) else panic("a case's file is missing")
   contents.utf8_lossy()
 }
 
-test "those in most danger go first, and the report says why the rest need boats" with scenarios {
-  name = each(
-    "cut-off-first",
-    "vulnerable-by-hour",
-    "vulnerable-on-dry-land",
-    "shared-bridge",
-    "no-place-lost",
-    "no-route",
-    "tied-shelters",
-  )
-  with_tool(() => {
-    expect run_command("", input: case_file("{name}.json"))
-      == CommandResult { stdout: case_file("{name}.txt") }
-  })
-}
+// A case is NAME.json, with its report in NAME.txt, or the message that refuses it in NAME.error.
+test "each case in test/cases/ gets its report, or is refused with its message" with scenarios {
+  name = each(Set.of(cases.map(file => "{file.0.cut('.').0}")).keys())
+  expected = if cases.any(file => file.0 == "{name}.error") {
+    CommandResult { exit_code: 1, stderr: case_file("{name}.error") }
+  } else {
+    CommandResult { stdout: case_file("{name}.txt") }
+  }
 
-test "the new plan keeps the margin, and steps that miss it are marked" with scenarios {
-  name = each(
-    "margin-of-one",
-    "margin-of-zero",
-    "tight-steps",
-    "dry-to-the-end",
-    "tight-and-stranded",
-    "margin-and-queue",
-  )
   with_tool(() => {
-    expect run_command("", input: case_file("{name}.json"))
-      == CommandResult { stdout: case_file("{name}.txt") }
-  })
-}
-
-test "where the margin has to be missed, the new plan misses it by the least" with scenarios {
-  name = each(
-    "smaller-miss",
-    "two-smaller-misses",
-    "misses-shared-out",
-    "margin-kept-either-way",
-    "no-boats-for-the-margin",
-  )
-  with_tool(() => {
-    expect run_command("", input: case_file("{name}.json"))
-      == CommandResult { stdout: case_file("{name}.txt") }
-  })
-}
-
-test "people wait in a village that's on their way, and make no detour to one" with scenarios {
-  name = each("side-path", "village-on-the-way")
-  with_tool(() => {
-    expect run_command("", input: case_file("{name}.json"))
-      == CommandResult { stdout: case_file("{name}.txt") }
+    expect run_command("", input: case_file("{name}.json")) == expected
   })
 }
 
@@ -119,15 +80,6 @@ test "a margin that's negative or not whole exits with 1, and is named" with sce
     refused = run_command("", input: given)
     expect refused.exit_code == 1 and refused.stdout == ""
     expect refused.stderr.contains("margin_hours")
-  })
-}
-
-test "too many vulnerable people exits with 1, and names the village" with scenarios {
-  with_tool(() => {
-    expect run_command("", input: case_file("too-many-vulnerable.json")) == CommandResult {
-      exit_code: 1,
-      stderr: "shelters: the village \"Char\" has more vulnerable people than people\n",
-    }
   })
 }
 
@@ -242,29 +194,15 @@ test "however and wherever Python goes wrong, it's blamed on the module" {
   }
 }
 
-fn main_with_exception() -> u8 {
-  with OldModule = BrokenModule { fault: :exception } { main() }
-}
+test "an exception or a crash in Python exits with 4, and prints no report" with scenarios {
+  fault = each(Fault.all)
+  if fault is :crash { sim.allow_panics(1) }
+  stderr = match fault {
+    :exception => "shelters: the Python module failed: ZeroDivisionError\n"
+    :crash => "shelters: the Python module stopped, or gave an answer of the wrong type\n"
+  }
 
-test "an exception in Python exits with 4, and prints no report" with scenarios {
-  scenarios.run(main_with_exception, autostart: false, () => {
-    expect run_command("", input: lane) == CommandResult {
-      exit_code: 4,
-      stderr: "shelters: the Python module failed: ZeroDivisionError\n",
-    }
-  })
-}
-
-fn main_with_crash() -> u8 {
-  with OldModule = BrokenModule { fault: :crash } { main() }
-}
-
-test "a crash in Python exits with 4, and prints no report" with scenarios {
-  sim.allow_panics(1)
-  scenarios.run(main_with_crash, autostart: false, () => {
-    expect run_command("", input: lane) == CommandResult {
-      exit_code: 4,
-      stderr: "shelters: the Python module stopped, or gave an answer of the wrong type\n",
-    }
+  scenarios.run(() => with OldModule = BrokenModule { fault } { main() }, autostart: false, () => {
+    expect run_command("", input: lane) == CommandResult { exit_code: 4, stderr }
   })
 }

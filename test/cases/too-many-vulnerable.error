@@ -1,0 +1,1 @@
+shelters: the village "Char" has more vulnerable people than people
