@@ -1,0 +1,1 @@
+shelters: the road "Lane" ends at "school", which isn't listed
