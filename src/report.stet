@@ -103,12 +103,12 @@ fn old_plan(district: District, violation: Violation?, outcome: Outcome) -> Text
   }
 
   "OLD PLAN: everyone to the nearest shelter at once\n{verdict}\n"
-    + details(district, outcome, stranded_people(district, outcome))
+    + details(district, outcome, old_plan_boats(district, outcome))
 }
 
 fn new_plan(district: District, outcome: Outcome, requests: [boats.Request]) -> Text {
   "NEW PLAN: departures spread across roads and hours\n\n"
-    + details(district, outcome, boat_requests(district, requests))
+    + details(district, outcome, new_plan_boats(district, requests))
 }
 
 fn details(district: District, outcome: Outcome, boat_list: Text) -> Text {
@@ -175,7 +175,7 @@ fn arrivals(district: District, outcome: Outcome) -> Text {
   section("Arrivals", columns, rows)
 }
 
-fn stranded_people(district: District, outcome: Outcome) -> Text {
+fn old_plan_boats(district: District, outcome: Outcome) -> Text {
   var waiting = Map<(PlaceId, PlaceId, Text), Int>()
   for stranded in outcome.stranded {
     group = stranded.group
@@ -201,7 +201,7 @@ fn stranded_people(district: District, outcome: Outcome) -> Text {
   section("Villages that need boats", columns, rows)
 }
 
-fn boat_requests(district: District, requests: [boats.Request]) -> Text {
+fn new_plan_boats(district: District, requests: [boats.Request]) -> Text {
   by_danger = requests.sorted_by(request => (request.cut_off_at is none, request.cut_off_at else 0))
   rows: List<Row> = by_danger.map(request => {
     village = district.places[request.village]

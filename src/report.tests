@@ -58,7 +58,7 @@ test "cut-off villages that have people are listed by hour, and then in the scen
 
 test "a replay's departures, waits, arrivals and boats are all listed" {
   outcome = replay.run(fork(), [to_school("North", 100, 0, 3), to_school("South", 70, 1, 2)])
-  expect details(fork(), outcome, stranded_people(fork(), outcome)) == """
+  expect details(fork(), outcome, old_plan_boats(fork(), outcome)) == """
     Departures
       Village  Hour  People  Route
       North       0      60  North Lane to Bazar, wait until hour 3, Dyke to School

@@ -200,7 +200,7 @@ pub spec fn finishes(
 }
 
 // This road is the group's next, and it's full for as long as there's time to walk it.
-pub spec fn is_cut_off(
+pub spec fn is_stopped_at_road(
   district: District,
   planned: Group,
   group: Group,
@@ -225,7 +225,9 @@ pub spec fn has_good_reason(
   place = position(group, group.legs.size)
   match stranded.obstacle {
     :not_sent => group.legs.size == 0
-    :road_closed(id) => any planned in plan { is_cut_off(district, planned, group, id, is_full) }
+    :road_closed(id) => any planned in plan {
+      is_stopped_at_road(district, planned, group, id, is_full)
+    }
     :shelter_full => sent_to(sheltered, place) == capacity(district, place)
       and any planned in plan { finishes(district, planned, group, is_full) }
   }
