@@ -5,7 +5,7 @@
 // The network has a node for each place at each hour. A road joins its ends at the hours when it
 // can still be walked, and waiting joins a place to itself an hour later. People enter at their
 // village at hour 0, and leave through a shelter's door, which is one node for all hours.
-import ./cuts { Cut }
+import ./bottlenecks { Bottleneck }
 import ./districts { District, PlaceId, RoadId }
 import ./plans { Leg }
 import ./ranked_flow { Problem, sink, unlimited }
@@ -25,9 +25,13 @@ const max_graph_size = 1 << 30  // The graph library's limit on nodes and on edg
 pub type Action = walk(Leg) | enter_shelter
 pub data Move { hour: Size, place: PlaceId, action: Action }
 
-// `moves` says how many people make each move, in order of time. `cut` is a minimum cut, and
-// `rank_cuts` has one for each rank together with the earlier ones.
-pub data Flow { moves: List<(Move, People)>, cut: Cut, rank_cuts: Map<Rank, Cut> }
+// `moves` says how many people make each move, in order of time. `bottleneck` is the tightest, and
+// `rank_bottlenecks` has one for each rank together with the earlier ones.
+pub data Flow {
+  moves: List<(Move, People)>,
+  bottleneck: Bottleneck,
+  rank_bottlenecks: Map<Rank, Bottleneck>,
+}
 
 pub data TooLarge {}
 
@@ -115,21 +119,24 @@ pub fn solve(district: District) -> Flow {
     if flow.edge_flows[edge] > 0 { moves.push((move, flow.edge_flows[edge])) }
   }
 
-  var cut = Cut { inside_from: List.filled(district.places.size, district.last_hour + 1) }
-  var rank_cuts = Map<Rank, Cut>()
-  for zone, rank in network.ranks {
-    network.widen(edit cut, flow.zones, zone)
-    rank_cuts[rank] = cut
+  var bottleneck = Bottleneck {
+    inside_from: List.filled(district.places.size, district.last_hour + 1),
   }
 
-  Flow { moves, cut, rank_cuts }
+  var rank_bottlenecks = Map<Rank, Bottleneck>()
+  for zone, rank in network.ranks {
+    network.widen(edit bottleneck, flow.zones, zone)
+    rank_bottlenecks[rank] = bottleneck
+  }
+
+  Flow { moves, bottleneck, rank_bottlenecks }
 }
 
-// Takes every zone up to this one inside the cut. Any number of people can wait, so a place that's
-// inside at one hour is inside at all later ones.
-fn Network.widen(self, edit cut: Cut, zones: [Size], last_zone: Size) {
+// Takes every zone up to this one inside the bottleneck. Any number of people can wait, so a place
+// that's inside at one hour is inside at all later ones.
+fn Network.widen(self, edit bottleneck: Bottleneck, zones: [Size], last_zone: Size) {
   for id: PlaceId, _ in @district.places {
-    edit hour = cut.inside_from[Int(id)]
+    edit hour = bottleneck.inside_from[Int(id)]
     while hour > 0 and zones[@node(id, hour - 1)] <= last_zone { hour -= 1 }
   }
 }

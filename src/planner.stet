@@ -1,5 +1,5 @@
 // Makes the new plan from a flow. A flow only counts people, so this decides who they are.
-import ./cuts { Cut }
+import ./bottlenecks { Bottleneck }
 import ./danger_rules
 import ./districts { District, PlaceId }
 import ./flows { Flow }
@@ -25,14 +25,26 @@ pub fn best_outcome(district: District) -> Outcome {
   flow = flows.solve(district)
   outcome = replay.run(district, without_detours(split_into_groups(district, flow)))
 
-  // Nothing is proved about the solver, so its cuts have to show that no plan could do better.
-  if outcome.sheltered_count() != flow.cut.limit(district) { panic("the new plan isn't the best") }
-  if not serves_each_rank(district, outcome, flow.rank_cuts) { panic("a rank has lost a place") }
+  // Nothing is proved about the solver, so its bottlenecks have to show that no plan could do
+  // better.
+  if outcome.sheltered_count() != flow.bottleneck.limit(district) {
+    panic("the new plan isn't the best")
+  }
+
+  if not serves_each_rank(district, outcome, flow.rank_bottlenecks) {
+    panic("a rank has lost a place")
+  }
+
   outcome
 }
 
-// Whether each rank, together with the earlier ones, has as many sheltered as its cut allows.
-fn serves_each_rank(district: District, outcome: Outcome, rank_cuts: Map<Rank, Cut>) -> Bool {
+// Whether each rank, together with the earlier ones, has as many sheltered as its bottleneck
+// allows.
+fn serves_each_rank(
+  district: District,
+  outcome: Outcome,
+  rank_bottlenecks: Map<Rank, Bottleneck>,
+) -> Bool {
   claim if result { danger_rules.puts_danger_first(district, outcome.sheltered) }
 
   by_place = ranks.by_place(district)
@@ -56,7 +68,7 @@ fn serves_each_rank(district: District, outcome: Outcome, rank_cuts: Map<Rank, C
       served += min(sheltered[at], people[at])
     }
 
-    if served != rank_cuts[rank].limit_among(district, people) { return false }
+    if served != rank_bottlenecks[rank].limit_among(district, people) { return false }
     prove every plan: List<Group> {
       rules.headcount_among(district, plan, people)
         == danger_rules.sheltered_up_to(district, plan, rank)

@@ -1,12 +1,12 @@
-// Shows that a cut limits every valid plan. A plan's load on a cut counts each person who meets it.
-// Everyone meets it at least once, and a valid plan loads no part of it beyond its limit.
-part of cuts
+// Shows that a bottleneck limits every valid plan. A plan's load on one counts each person who
+// meets it. Everyone meets it at least once, and a valid plan loads no part of it beyond its limit.
+part of bottlenecks
 
-spec fn Cut.is_inside(self, place: Int, hour: Int) -> Bool {
+spec fn Bottleneck.is_inside(self, place: Int, hour: Int) -> Bool {
   hour >= (@inside_from.get(place) else 0)
 }
 
-spec fn Cut.leads_outside(self, district: District, id: Int, hour: Int) -> Bool {
+spec fn Bottleneck.leads_outside(self, district: District, id: Int, hour: Int) -> Bool {
   road = district.roads.get(id) else return false
   (one, other) = (Int(road.ends.0), Int(road.ends.1))
   arrival = hour + road.hours
@@ -15,46 +15,46 @@ spec fn Cut.leads_outside(self, district: District, id: Int, hour: Int) -> Bool 
       or (@is_inside(other, hour) and not @is_inside(one, arrival)))
 }
 
-spec fn Cut.place_limit(self, district: District, place: Int) -> Int {
+spec fn Bottleneck.place_limit(self, district: District, place: Int) -> Int {
   (if @is_inside(place, 0) { 0 } else { rules.residents(district, place) })
     + (if @is_inside(place, district.last_hour) { rules.capacity(district, place) } else { 0 })
 }
 
-spec fn Cut.place_load(self, district: District, plan: [Group], place: Int) -> Int {
+spec fn Bottleneck.place_load(self, district: District, plan: [Group], place: Int) -> Int {
   (if @is_inside(place, 0) { 0 } else { rules.sent_from(plan, place) })
     + (if @is_inside(place, district.last_hour) { rules.sent_to(plan, place) } else { 0 })
 }
 
-spec fn Cut.hour_limit(self, district: District, road: Int, hour: Int) -> Int {
+spec fn Bottleneck.hour_limit(self, district: District, road: Int, hour: Int) -> Int {
   if @leads_outside(district, road, hour) { rules.people_per_hour(district, road) } else { 0 }
 }
 
-spec fn Cut.hour_load(self, district: District, plan: [Group], road: Int, hour: Int) -> Int {
+spec fn Bottleneck.hour_load(self, district: District, plan: [Group], road: Int, hour: Int) -> Int {
   if @leads_outside(district, road, hour) { rules.traffic(plan, road, hour) } else { 0 }
 }
 
-spec fn Cut.road_limit(self, district: District, road: Int) -> Int {
+spec fn Bottleneck.road_limit(self, district: District, road: Int) -> Int {
   range_list(0, district.last_hour).sum(hour => @hour_limit(district, road, hour))
 }
 
-spec fn Cut.road_load(self, district: District, plan: [Group], road: Int) -> Int {
+spec fn Bottleneck.road_load(self, district: District, plan: [Group], road: Int) -> Int {
   range_list(0, district.last_hour).sum(hour => @hour_load(district, plan, road, hour))
 }
 
-spec fn Cut.places_load(self, district: District, plan: [Group]) -> Int {
+spec fn Bottleneck.places_load(self, district: District, plan: [Group]) -> Int {
   range_list(0, district.places.size).sum(place => @place_load(district, plan, place))
 }
 
-spec fn Cut.roads_load(self, district: District, plan: [Group]) -> Int {
+spec fn Bottleneck.roads_load(self, district: District, plan: [Group]) -> Int {
   range_list(0, district.roads.size).sum(road => @road_load(district, plan, road))
 }
 
-spec fn Cut.total_limit(self, district: District) -> Int {
+spec fn Bottleneck.total_limit(self, district: District) -> Int {
   range_list(0, district.places.size).sum(place => @place_limit(district, place))
     + range_list(0, district.roads.size).sum(road => @road_limit(district, road))
 }
 
-spec fn Cut.unchosen_outside(self, district: District, chosen: [Int], place: Int) -> Int {
+spec fn Bottleneck.unchosen_outside(self, district: District, chosen: [Int], place: Int) -> Int {
   if @is_inside(place, 0) {
     0
   } else {
@@ -62,46 +62,59 @@ spec fn Cut.unchosen_outside(self, district: District, chosen: [Int], place: Int
   }
 }
 
-proof fn limits_every_plan(district: District, cut: Cut, plan: [Group]) {
+proof fn limits_every_plan(district: District, bottleneck: Bottleneck, plan: [Group]) {
   require rules.is_valid(district, plan)
-  claim rules.headcount(plan) <= cut.total_limit(district)
+  claim rules.headcount(plan) <= bottleneck.total_limit(district)
 
-  everyone_meets_the_cut(district, cut, plan)
+  everyone_meets_the_bottleneck(district, bottleneck, plan)
   prove every road in 0..district.roads.size {
-    cut.road_load(district, plan, road) <= cut.road_limit(district, road)
+    bottleneck.road_load(district, plan, road) <= bottleneck.road_limit(district, road)
   }
 }
 
 // Those who start outside and aren't chosen come off both the load and the limit.
-proof fn limits_the_chosen(district: District, cut: Cut, plan: [Group], chosen: [Int]) {
+proof fn limits_the_chosen(
+  district: District,
+  bottleneck: Bottleneck,
+  plan: [Group],
+  chosen: [Int],
+) {
   spec places = range_list(0, district.places.size)
 
   require rules.is_valid(district, plan)
 
   claim rules.headcount_among(district, plan, chosen)
-    <= cut.total_limit(district)
-      - places.sum(place => cut.unchosen_outside(district, chosen, place))
+    <= bottleneck.total_limit(district)
+      - places.sum(place => bottleneck.unchosen_outside(district, chosen, place))
 
-  everyone_meets_the_cut(district, cut, plan)
+  everyone_meets_the_bottleneck(district, bottleneck, plan)
   sent_once(plan, district.places.size)
-  limits_the_places(district, cut, plan, chosen, district.places.size)
+  limits_the_places(district, bottleneck, plan, chosen, district.places.size)
   prove every road in 0..district.roads.size {
-    cut.road_load(district, plan, road) <= cut.road_limit(district, road)
+    bottleneck.road_load(district, plan, road) <= bottleneck.road_limit(district, road)
   }
 }
 
-proof fn limits_the_places(district: District, cut: Cut, plan: [Group], chosen: [Int], count: Int) {
+proof fn limits_the_places(
+  district: District,
+  bottleneck: Bottleneck,
+  plan: [Group],
+  chosen: [Int],
+  count: Int,
+) {
   spec places = range_list(0, count)
 
   require rules.is_valid(district, plan)
 
   claim places.sum(place => min(rules.sent_from(plan, place), chosen.get(place) else 0))
-      + places.sum(place => cut.place_load(district, plan, place))
-      + places.sum(place => cut.unchosen_outside(district, chosen, place))
+      + places.sum(place => bottleneck.place_load(district, plan, place))
+      + places.sum(place => bottleneck.unchosen_outside(district, chosen, place))
     <= places.sum(place => rules.sent_from(plan, place))
-      + places.sum(place => cut.place_limit(district, place))
+      + places.sum(place => bottleneck.place_limit(district, place))
 
-  if count > 0 { limits_the_places(district, cut, plan, chosen, count - 1) }
+  if count > 0 {
+    limits_the_places(district, bottleneck, plan, chosen, count - 1)
+  }
 }
 
 proof fn sent_once(plan: [Group], count: Int) {
@@ -112,18 +125,19 @@ proof fn sent_once(plan: [Group], count: Int) {
   if count > 0 { sent_once(plan, count - 1) }
 }
 
-proof fn everyone_meets_the_cut(district: District, cut: Cut, plan: [Group]) {
+proof fn everyone_meets_the_bottleneck(district: District, bottleneck: Bottleneck, plan: [Group]) {
   require rules.is_valid(district, plan)
-  claim rules.headcount(plan) <= cut.places_load(district, plan) + cut.roads_load(district, plan)
+  claim rules.headcount(plan)
+    <= bottleneck.places_load(district, plan) + bottleneck.roads_load(district, plan)
 
   if plan.last() is some(group) {
     rest = plan[..plan.size - 1]
     prove plan == rest + [group]
     stays_valid_without(district, rest, group)
-    everyone_meets_the_cut(district, cut, rest)
-    loads_places(district, cut, rest, group)
-    loads_roads(district, cut, rest, group)
-    stays_inside(district, cut, group, group.legs.size)
+    everyone_meets_the_bottleneck(district, bottleneck, rest)
+    loads_places(district, bottleneck, rest, group)
+    loads_roads(district, bottleneck, rest, group)
+    stays_inside(district, bottleneck, group, group.legs.size)
   }
 }
 
@@ -135,81 +149,85 @@ proof fn stays_valid_without(district: District, rest: [Group], group: Group) {
 }
 
 // A group that starts inside is still inside after these legs, unless one of them leads outside.
-proof fn stays_inside(district: District, cut: Cut, group: Group, walked: Int) {
+proof fn stays_inside(district: District, bottleneck: Bottleneck, group: Group, walked: Int) {
   require rules.has_safe_route(district, group), 0 <= walked <= group.legs.size
   claim rules.ready_at(district, group, walked) <= district.last_hour
-  claim not cut.is_inside(Int(group.village), 0)
-    or cut.is_inside(rules.position(group, walked), rules.ready_at(district, group, walked))
-    or any leg in group.legs { cut.leads_outside(district, Int(leg.road), leg.hour) }
+  claim not bottleneck.is_inside(Int(group.village), 0)
+    or bottleneck.is_inside(rules.position(group, walked), rules.ready_at(district, group, walked))
+    or any leg in group.legs { bottleneck.leads_outside(district, Int(leg.road), leg.hour) }
 
-  if walked > 0 { stays_inside(district, cut, group, walked - 1) }
+  if walked > 0 { stays_inside(district, bottleneck, group, walked - 1) }
 }
 
-proof fn loads_places(district: District, cut: Cut, rest: [Group], group: Group) {
+proof fn loads_places(district: District, bottleneck: Bottleneck, rest: [Group], group: Group) {
   spec village = Int(group.village)
   spec shelter = rules.position(group, group.legs.size)
-  spec gain = cut.places_load(district, rest + [group]) - cut.places_load(district, rest)
+  spec gain =
+    bottleneck.places_load(district, rest + [group]) - bottleneck.places_load(district, rest)
 
   require group.people <= rules.residents(district, village)
   require group.people <= rules.capacity(district, shelter)
 
   claim gain >= 0
-  claim if not cut.is_inside(village, 0) or cut.is_inside(shelter, district.last_hour) {
+  claim if not bottleneck.is_inside(village, 0)
+      or bottleneck.is_inside(shelter, district.last_hour) {
     gain >= group.people
   }
 
   sum_gains(
     district.places.size,
-    place => cut.place_load(district, rest, place),
-    place => cut.place_load(district, rest + [group], place),
-    if cut.is_inside(village, 0) { shelter } else { village },
+    place => bottleneck.place_load(district, rest, place),
+    place => bottleneck.place_load(district, rest + [group], place),
+    if bottleneck.is_inside(village, 0) { shelter } else { village },
   )
 }
 
-proof fn loads_roads(district: District, cut: Cut, rest: [Group], group: Group) {
-  spec gain = cut.roads_load(district, rest + [group]) - cut.roads_load(district, rest)
+proof fn loads_roads(district: District, bottleneck: Bottleneck, rest: [Group], group: Group) {
+  spec gain =
+    bottleneck.roads_load(district, rest + [group]) - bottleneck.roads_load(district, rest)
   claim gain >= 0
   claim every leg in group.legs {
-    if cut.leads_outside(district, Int(leg.road), leg.hour) { gain >= group.people }
+    if bottleneck.leads_outside(district, Int(leg.road), leg.hour) { gain >= group.people }
   } by {
-    loads_one_hour(district, cut, rest, group, Int(leg.road), leg.hour)
+    loads_one_hour(district, bottleneck, rest, group, Int(leg.road), leg.hour)
   }
 
-  loads_one_hour(district, cut, rest, group, 0, 0)
+  loads_one_hour(district, bottleneck, rest, group, 0, 0)
 }
 
 proof fn loads_one_hour(
   district: District,
-  cut: Cut,
+  bottleneck: Bottleneck,
   rest: [Group],
   group: Group,
   road: Int,
   hour: Int,
 ) {
   spec plan = rest + [group]
-  spec gain = cut.roads_load(district, plan) - cut.roads_load(district, rest)
+  spec gain = bottleneck.roads_load(district, plan) - bottleneck.roads_load(district, rest)
   claim gain >= 0
-  claim if cut.leads_outside(district, road, hour) {
+  claim if bottleneck.leads_outside(district, road, hour) {
     gain >= rules.group_traffic(group.legs, group.people, road, hour)
   }
 
   prove every id in 0..district.roads.size {
-    cut.road_load(district, plan, id) - cut.road_load(district, rest, id)
-      >= cut.hour_load(district, plan, id, hour) - cut.hour_load(district, rest, id, hour)
+    bottleneck.road_load(district, plan, id) - bottleneck.road_load(district, rest, id)
+      >= bottleneck.hour_load(district, plan, id, hour)
+        - bottleneck.hour_load(district, rest, id, hour)
       >= 0
   } by {
     sum_gains(
       district.last_hour,
-      at => cut.hour_load(district, rest, id, at),
-      at => cut.hour_load(district, plan, id, at),
+      at => bottleneck.hour_load(district, rest, id, at),
+      at => bottleneck.hour_load(district, plan, id, at),
       hour,
     )
   }
 
   sum_gains(
     district.roads.size,
-    id => cut.road_load(district, rest, id),
-    id => cut.road_load(district, plan, id),
+    id => bottleneck.road_load(district, rest, id),
+    id => bottleneck.road_load(district, plan, id),
     road,
   )
 }

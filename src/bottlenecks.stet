@@ -1,18 +1,18 @@
 // A limit on how many people any valid plan can shelter, which shows that the new plan is the best.
 //
-// A cut chooses an hour for each place, and says that whoever is there from that hour on is inside.
-// Each sheltered person starts outside, or ends inside, or walks from inside to outside. So the
-// villages, shelters and roads where that can happen put a limit on every plan, whatever the cut
-// is.
+// A bottleneck chooses an hour for each place, and says that whoever is there from that hour on is
+// inside. Each sheltered person starts outside, or ends inside, or walks from inside to outside. So
+// the villages, shelters and roads where that can happen put a limit on every plan, whichever hours
+// are chosen. In the theory of flows, this is a cut.
 import ./districts { District }
 import ./plans { Group }
 import ./rules
 
-part proofs/cuts
+part proofs/bottlenecks
 
-pub data Cut { inside_from: List<Size> }
+pub data Bottleneck { inside_from: List<Size> }
 
-pub fn Cut.limit(self, district: District) -> Int {
+pub fn Bottleneck.limit(self, district: District) -> Int {
   require @inside_from.size == district.places.size
   claim rules.no_plan_shelters_more(district, result)
   claim result == @total_limit(district)
@@ -43,7 +43,7 @@ pub fn Cut.limit(self, district: District) -> Int {
 }
 
 // The same limit for just some of the people. `chosen` says how many they are in each place.
-pub fn Cut.limit_among(self, district: District, chosen: [Int]) -> Int {
+pub fn Bottleneck.limit_among(self, district: District, chosen: [Int]) -> Int {
   require chosen.size == district.places.size
   claim every plan: List<Group> {
     if rules.is_valid(district, plan) { rules.headcount_among(district, plan, chosen) <= result }
@@ -60,7 +60,7 @@ pub fn Cut.limit_among(self, district: District, chosen: [Int]) -> Int {
 }
 
 // How many people can set out along this road from inside, and arrive outside.
-fn Cut.outward_capacity(self, district: District, id: Size) -> Int {
+fn Bottleneck.outward_capacity(self, district: District, id: Size) -> Int {
   claim result == @road_limit(district, id)
 
   road = district.roads[id]
