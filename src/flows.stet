@@ -25,12 +25,14 @@ const max_graph_size = 1 << 30  // The graph library's limit on nodes and on edg
 pub type Action = walk(Leg) | enter_shelter
 pub data Move { hour: Size, place: PlaceId, action: Action }
 
-// `moves` says how many people make each move, in order of time. `bottleneck` is the tightest, and
-// `rank_bottlenecks` has one for each rank together with the earlier ones.
-pub data Flow {
-  moves: List<(Move, People)>,
-  bottleneck: Bottleneck,
-  rank_bottlenecks: Map<Rank, Bottleneck>,
+// `moves` says how many people make each move, in order of time. Each rank has the tightest
+// bottleneck for its people together with those of the earlier ranks.
+pub data Flow { moves: List<(Move, People)>, bottlenecks: Map<Rank, Bottleneck> }
+
+// This is the last rank's. Only a district with no places has no ranks.
+pub fn Flow.bottleneck_for_everyone(self) -> Bottleneck {
+  last_rank = @bottlenecks.keys().max() else return Bottleneck { inside_from: [] }
+  @bottlenecks[last_rank]
 }
 
 pub data TooLarge {}
@@ -123,13 +125,13 @@ pub fn solve(district: District) -> Flow {
     inside_from: List.filled(district.places.size, district.last_hour + 1),
   }
 
-  var rank_bottlenecks = Map<Rank, Bottleneck>()
+  var bottlenecks = Map<Rank, Bottleneck>()
   for zone, rank in network.ranks {
     network.widen(edit bottleneck, flow.zones, zone)
-    rank_bottlenecks[rank] = bottleneck
+    bottlenecks[rank] = bottleneck
   }
 
-  Flow { moves, bottleneck, rank_bottlenecks }
+  Flow { moves, bottlenecks }
 }
 
 // Takes every zone up to this one inside the bottleneck. Any number of people can wait, so a place

@@ -1,4 +1,5 @@
-// Makes the new plan from a flow. A flow only counts people, so this decides who they are.
+// Makes the new plan from a flow. A flow only counts people, so this decides who they are, and
+// drops their detours. Then it checks that no valid plan shelters more, in all or up to any rank.
 import ./bottlenecks { Bottleneck }
 import ./danger_rules
 import ./districts { District, PlaceId }
@@ -26,14 +27,13 @@ pub fn best_outcome(district: District) -> Outcome {
   outcome = replay.run(district, without_detours(split_into_groups(district, flow)))
 
   // Nothing is proved about the solver, so its bottlenecks have to show that no plan could do
-  // better.
-  if outcome.sheltered_count() != flow.bottleneck.limit(district) {
+  // better. The last rank takes in everyone, so the second check covers the first. But the claim
+  // about the whole headcount is proved from the first, and so doesn't depend on the ranks.
+  if outcome.sheltered_count() != flow.bottleneck_for_everyone().limit(district) {
     panic("the new plan isn't the best")
   }
 
-  if not serves_each_rank(district, outcome, flow.rank_bottlenecks) {
-    panic("a rank has lost a place")
-  }
+  if not serves_each_rank(district, outcome, flow.bottlenecks) { panic("a rank has lost a place") }
 
   outcome
 }
@@ -43,7 +43,7 @@ pub fn best_outcome(district: District) -> Outcome {
 fn serves_each_rank(
   district: District,
   outcome: Outcome,
-  rank_bottlenecks: Map<Rank, Bottleneck>,
+  bottlenecks: Map<Rank, Bottleneck>,
 ) -> Bool {
   claim if result { danger_rules.puts_danger_first(district, outcome.sheltered) }
 
@@ -68,7 +68,7 @@ fn serves_each_rank(
       served += min(sheltered[at], people[at])
     }
 
-    if served != rank_bottlenecks[rank].limit_among(district, people) { return false }
+    if served != bottlenecks[rank].limit_among(district, people) { return false }
     prove every plan: List<Group> {
       rules.headcount_among(district, plan, people)
         == danger_rules.sheltered_up_to(district, plan, rank)
@@ -105,6 +105,26 @@ fn split_into_groups(district: District, flow: Flow) -> List<Group> {
   plan
 }
 
+fn arrives_sooner(a: (Int, Group), b: (Int, Group)) -> Bool { a.0 < b.0 }
+
+// Takes the latest to arrive, so that travelers keep moving while a village's own people wait at
+// home.
+fn take_people(edit present: List<Group>, people: People) -> List<Group> {
+  var taken = List<Group>(), wanted = people
+  while wanted > 0 {
+    var group = present.pop() else panic("a flow only moves people who are there")
+    if group.people > wanted {
+      present.push(Group { ..group, people: group.people - wanted })
+      group.people = wanted
+    }
+
+    wanted -= group.people
+    taken.push(group)
+  }
+
+  taken
+}
+
 // The cheapest flow may send people out to a village and back, as waiting there costs less. They
 // stay where they were instead. Groups whose journeys are then the same become one.
 fn without_detours(plan: [Group]) -> List<Group> {
@@ -133,24 +153,4 @@ fn direct_legs(group: Group) -> List<Leg> {
   }
 
   legs
-}
-
-fn arrives_sooner(a: (Int, Group), b: (Int, Group)) -> Bool { a.0 < b.0 }
-
-// Takes the latest to arrive, so that travelers keep moving while a village's own people wait at
-// home.
-fn take_people(edit present: List<Group>, people: People) -> List<Group> {
-  var taken = List<Group>(), wanted = people
-  while wanted > 0 {
-    var group = present.pop() else panic("a flow only moves people who are there")
-    if group.people > wanted {
-      present.push(Group { ..group, people: group.people - wanted })
-      group.people = wanted
-    }
-
-    wanted -= group.people
-    taken.push(group)
-  }
-
-  taken
 }

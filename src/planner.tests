@@ -274,14 +274,14 @@ test "a village walks to a farther shelter, to leave room for one that has no ch
 }
 
 test "the check refuses a full shelter in which one place has gone to a later rank" {
-  rank_bottlenecks = flows.solve(fork()).rank_bottlenecks
+  bottlenecks = flows.solve(fork()).bottlenecks
   lost = each(0, 1)
   plan = [
     samples.to_school("North", 60, 0, 1),
     samples.to_school("North", 40 - lost, 1, 2),
     samples.to_school("South", 50 + lost, 2, 3),
   ]
-  expect serves_each_rank(fork(), replay.run(fork(), plan), rank_bottlenecks) == (lost == 0)
+  expect serves_each_rank(fork(), replay.run(fork(), plan), bottlenecks) == (lost == 0)
 }
 
 test "an earlier rank outweighs the longest walk" {
