@@ -52,7 +52,7 @@ fn serves_each_rank(
   in_order = ranks.in_order(by_place)
   for done, rank in in_order {
     invariant every earlier in in_order[..done] {
-      danger_rules.is_best_up_to(district, outcome.sheltered, earlier)
+      danger_rules.is_best_up_to(district, outcome.sheltered, earlier.as_pair())
     }
 
     people = ranks.people_up_to(district, by_place, rank)
@@ -61,7 +61,7 @@ fn serves_each_rank(
       invariant served == range_list(0, at).sum(
         village => min(
           rules.sent_from(outcome.sheltered, village),
-          danger_rules.people_up_to(district, village, rank),
+          danger_rules.people_up_to(district, village, rank.as_pair()),
         )
       )
 
@@ -71,7 +71,7 @@ fn serves_each_rank(
     if served != bottlenecks[rank].limit_among(district, people) { return false }
     prove every plan: List<Group> {
       rules.headcount_among(district, plan, people)
-        == danger_rules.sheltered_up_to(district, plan, rank)
+        == danger_rules.sheltered_up_to(district, plan, rank.as_pair())
     }
   }
 
