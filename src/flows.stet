@@ -2,7 +2,7 @@
 // ranks in order, then takes the fewest tight steps with no hours in hand, the fewest with 1, and
 // so on, and then costs the least.
 //
-// The network has a node for each place at each hour. A road joins its ends at the hours when it
+// The hourly map has a node for each place at each hour. A road joins its ends at the hours when it
 // can still be walked, and waiting joins a place to itself an hour later. People enter at their
 // village at hour 0, and leave through a shelter's door, which is one node for all hours.
 import ./bottlenecks { Bottleneck }
@@ -37,7 +37,7 @@ pub fn Flow.bottleneck_for_everyone(self) -> Bottleneck {
 
 pub data TooLarge {}
 
-type Network {
+type HourlyMap {
   district: read District,
   ranks: List<Rank>,  // The problem knows each by its position here.
   problem: Problem,
@@ -46,37 +46,37 @@ type Network {
 
 fn door(place: PlaceId) -> Int { 2 + Int(place) }
 
-fn Network.node(self, place: PlaceId, hour: Int) -> Int {
+fn HourlyMap.node(self, place: PlaceId, hour: Int) -> Int {
   door(place) + (hour + 1) * @district.places.size
 }
 
-fn Network.new(district: District) -> Network {
+fn HourlyMap.new(district: District) -> HourlyMap {
   most_edges = 2 * (district.places.size + district.roads.size) * (district.last_hour + 2)
   if most_edges > max_graph_size { fail TooLarge {} }
 
   by_place = ranks.by_place(district)
   in_order = ranks.in_order(by_place)
   problem = Problem(2 + (district.last_hour + 2) * district.places.size, in_order.size)
-  var network = Network { district, ranks: in_order, problem }
+  var hourly = HourlyMap { district, ranks: in_order, problem }
   for id: PlaceId, place in district.places {
-    network.add_people(id, place.vulnerable, by_place[Int(id)].vulnerable)
-    network.add_people(id, place.residents - place.vulnerable, by_place[Int(id)].others)
-    network.problem.add_edge(door(id), sink, place.capacity)
+    hourly.add_people(id, place.vulnerable, by_place[Int(id)].vulnerable)
+    hourly.add_people(id, place.residents - place.vulnerable, by_place[Int(id)].others)
+    hourly.problem.add_edge(door(id), sink, place.capacity)
   }
 
   for hour in 0..=district.last_hour {
-    network.add_places(hour)
-    network.add_roads(hour)
+    hourly.add_places(hour)
+    hourly.add_roads(hour)
   }
 
-  network
+  hourly
 }
 
-fn Network.add_people(edit self, village: PlaceId, people: People, rank: Rank) {
+fn HourlyMap.add_people(edit self, village: PlaceId, people: People, rank: Rank) {
   @problem.add_supply(@node(village, 0), people, @ranks.partition_point(each => each < rank))
 }
 
-fn Network.add_places(edit self, hour: Size) {
+fn HourlyMap.add_places(edit self, hour: Size) {
   district = @district
   for id: PlaceId, place in district.places {
     if place.capacity > 0 {
@@ -91,7 +91,7 @@ fn Network.add_places(edit self, hour: Size) {
   }
 }
 
-fn Network.add_roads(edit self, hour: Size) {
+fn HourlyMap.add_roads(edit self, hour: Size) {
   district = @district
   for id: RoadId, road in district.roads {
     arrival = hour + road.hours
@@ -113,11 +113,11 @@ fn Network.add_roads(edit self, hour: Size) {
 }
 
 pub fn solve(district: District) -> Flow {
-  network = Network(district)
-  flow = network.problem.solve()
+  hourly = HourlyMap(district)
+  flow = hourly.problem.solve()
 
   var moves = List<(Move, People)>()
-  for (edge, move) in network.moves {
+  for (edge, move) in hourly.moves {
     if flow.edge_flows[edge] > 0 { moves.push((move, flow.edge_flows[edge])) }
   }
 
@@ -126,8 +126,8 @@ pub fn solve(district: District) -> Flow {
   }
 
   var bottlenecks = Map<Rank, Bottleneck>()
-  for zone, rank in network.ranks {
-    network.widen(edit bottleneck, flow.zones, zone)
+  for zone, rank in hourly.ranks {
+    hourly.widen(edit bottleneck, flow.zones, zone)
     bottlenecks[rank] = bottleneck
   }
 
@@ -136,7 +136,7 @@ pub fn solve(district: District) -> Flow {
 
 // Takes every zone up to this one inside the bottleneck. Any number of people can wait, so a place
 // that's inside at one hour is inside at all later ones.
-fn Network.widen(self, edit bottleneck: Bottleneck, zones: [Size], last_zone: Size) {
+fn HourlyMap.widen(self, edit bottleneck: Bottleneck, zones: [Size], last_zone: Size) {
   for id: PlaceId, _ in @district.places {
     edit hour = bottleneck.inside_from[Int(id)]
     while hour > 0 and zones[@node(id, hour - 1)] <= last_zone { hour -= 1 }

@@ -14,7 +14,7 @@ pub data Edge { from: u32, to: u32, capacity: u32, cost: u32, flow: u32 }
 // Each edge has an arc for sending more along it, and an opposite one for sending some back.
 type Arc { to: u32, opposite: u32, cost: i32, room: u32, opposite_room: u32 }
 
-type Network {
+type Rerouter {
   arcs: List<Arc>,
   first_arcs: List<u32>,  // A node's arcs end where the next node's begin.
   edge_arcs: List<u32>,   // For each edge, the arc that sends more along it.
@@ -27,23 +27,23 @@ const no_way = u32.max_value()
 // Returns whether each edge is still free. The flows that are just as cheap as the new one are
 // exactly those that differ from it only on free edges.
 pub fn make_cheapest(node_count: Size, edit edges: [Edge]) -> List<Bool> {
-  var network = Network(node_count, edges)
-  while network.surpluses.any(surplus => surplus < 0) {
-    network.raise_prices()
-    while network.pull() {}
+  var rerouter = Rerouter(node_count, edges)
+  while rerouter.surpluses.any(surplus => surplus < 0) {
+    rerouter.raise_prices()
+    while rerouter.pull() {}
   }
 
   var is_free = List<Bool>()
   for at, edit edge in edges {
-    arc = network.arcs[network.edge_arcs[at]]
+    arc = rerouter.arcs[rerouter.edge_arcs[at]]
     edge.flow = arc.opposite_room
-    is_free.push(network.extra_cost(edge.from, arc) == 0)
+    is_free.push(rerouter.extra_cost(edge.from, arc) == 0)
   }
 
   is_free
 }
 
-fn Network.new(node_count: Size, edges: [Edge]) -> Network {
+fn Rerouter.new(node_count: Size, edges: [Edge]) -> Rerouter {
   var first_arcs = List.filled(node_count + 1, u32(0))
   for edge in edges {
     first_arcs[edge.from] += 1
@@ -78,19 +78,19 @@ fn Network.new(node_count: Size, edges: [Edge]) -> Network {
     surpluses[edge.to] -= edge.flow - kept
   }
 
-  Network { arcs, first_arcs, edge_arcs, surpluses, prices: List.filled(node_count, 0) }
+  Rerouter { arcs, first_arcs, edge_arcs, surpluses, prices: List.filled(node_count, 0) }
 }
 
-fn Network.arcs_from(self, node: Int) -> [Arc] { @arcs[@first_arcs[node]..@first_arcs[node + 1]] }
+fn Rerouter.arcs_from(self, node: Int) -> [Arc] { @arcs[@first_arcs[node]..@first_arcs[node + 1]] }
 
 // This is 0 for a fair arc, and then for its opposite too.
-fn Network.extra_cost(self, from: Int, arc: Arc) -> Int {
+fn Rerouter.extra_cost(self, from: Int, arc: Arc) -> Int {
   Int(arc.cost) + @prices[from] - @prices[arc.to]
 }
 
 // Raises each price by the least extra cost of any way there from a surplus, by Dijkstra's search.
 // It stops at the last shortage, so that it needn't visit the late hours of a long forecast.
-fn Network.raise_prices(edit self) {
+fn Rerouter.raise_prices(edit self) {
   var distances = List.filled(@prices.size, Int.max_value()), queue = Heap<(Int, Int)>()
   for node, surplus in @surpluses {
     if surplus > 0 {
@@ -124,7 +124,7 @@ fn is_nearer(a: (Int, Int), b: (Int, Int)) -> Bool { a.0 < b.0 }
 
 // A node's depth is the fewest fair arcs with room that lead there from a surplus. Returns the
 // depths, and the nodes that have one, nearest first.
-fn Network.depths(self) -> (List<u32>, List<u32>) {
+fn Rerouter.depths(self) -> (List<u32>, List<u32>) {
   var depths = List.filled(@prices.size, no_way), reached = List<u32>()
   for node, surplus in @surpluses {
     if surplus > 0 {
@@ -152,7 +152,7 @@ fn Network.depths(self) -> (List<u32>, List<u32>) {
 //
 // Depths that are mended one at a time fall behind, so this stops after a while, and returns true
 // if it should be called again to measure them afresh.
-fn Network.pull(edit self) -> Bool {
+fn Rerouter.pull(edit self) -> Bool {
   (measured, reached) = @depths()
   var depths = measured, next_arcs = copy @first_arcs, mends_left = reached.size / 4 + 1
   var queue = Deque.of(reached.filter(node => @surpluses[node] < 0).reversed())
@@ -180,11 +180,11 @@ fn Network.pull(edit self) -> Bool {
   not queue.is_empty()
 }
 
-fn Network.can_pull(self, node: Int, arc: Arc) -> Bool {
+fn Rerouter.can_pull(self, node: Int, arc: Arc) -> Bool {
   arc.opposite_room > 0 and @extra_cost(node, arc) == 0
 }
 
-fn Network.least_depth_beside(self, node: Int, depths: [u32]) -> u32 {
+fn Rerouter.least_depth_beside(self, node: Int, depths: [u32]) -> u32 {
   var least = no_way
   for arc in @arcs_from(node) {
     if @can_pull(node, arc) { least = min(least, depths[arc.to]) }
@@ -193,7 +193,7 @@ fn Network.least_depth_beside(self, node: Int, depths: [u32]) -> u32 {
   least
 }
 
-fn Network.send(edit self, at: u32, amount: u32) {
+fn Rerouter.send(edit self, at: u32, amount: u32) {
   back = @arcs[at].opposite
   @arcs[at].room -= amount
   @arcs[at].opposite_room += amount
