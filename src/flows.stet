@@ -8,7 +8,7 @@
 import ./bottlenecks { Bottleneck }
 import ./districts { District, PlaceId, RoadId }
 import ./plans { Leg }
-import ./ranked_flow { Problem, sink, unlimited }
+import ./ranked_flow { EdgeId, Problem, Zones, sink, unlimited }
 import ./ranks { Rank }
 import ./scenario { People }
 
@@ -41,7 +41,7 @@ type HourlyMap {
   district: read District,
   ranks: List<Rank>,  // The problem knows each by its position here.
   problem: Problem,
-  moves: List<(Size, Move)> = [],  // with the edge that stands for each
+  moves: List<(EdgeId, Move)> = [],  // with the edge that stands for each
 }
 
 fn door(place: PlaceId) -> Int { 2 + Int(place) }
@@ -61,7 +61,7 @@ fn HourlyMap.new(district: District) -> HourlyMap {
   for id: PlaceId, place in district.places {
     hourly.add_people(id, place.vulnerable, by_place[Int(id)].vulnerable)
     hourly.add_people(id, place.residents - place.vulnerable, by_place[Int(id)].others)
-    hourly.problem.add_edge(door(id), sink, place.capacity)
+    _ = hourly.problem.add_edge(door(id), sink, place.capacity)
   }
 
   for hour in 0..=district.last_hour {
@@ -80,13 +80,13 @@ fn HourlyMap.add_places(edit self, hour: Size) {
   district = @district
   for id: PlaceId, place in district.places {
     if place.capacity > 0 {
-      @moves.push((@problem.edges.size, Move { hour, place: id, action: :enter_shelter }))
-      @problem.add_edge(@node(id, hour), door(id), unlimited)
+      edge = @problem.add_edge(@node(id, hour), door(id), unlimited)
+      @moves.push((edge, Move { hour, place: id, action: :enter_shelter }))
     }
 
     if hour < district.last_hour {
       cost = if place.is_village { village_hour_cost } else { roadside_hour_cost }
-      @problem.add_edge(@node(id, hour), @node(id, hour + 1), unlimited, cost)
+      _ = @problem.add_edge(@node(id, hour), @node(id, hour + 1), unlimited, cost)
     }
   }
 }
@@ -100,25 +100,27 @@ fn HourlyMap.add_roads(edit self, hour: Size) {
     cost = road.hours * walking_hour_cost
     for (from, to) in [road.ends, (road.ends.1, road.ends.0)] {
       leg = Leg { hour, road: id, to }
-      @moves.push((@problem.edges.size, Move { hour, place: from, action: :walk(leg) }))
-      @problem.add_edge(
+      edge = @problem.add_edge(
         @node(from, hour),
         @node(to, arrival),
         road.people_per_hour,
         cost,
         risk_class: if leg.is_tight(district) { leg.hours_in_hand(district) } else { none },
       )
+
+      @moves.push((edge, Move { hour, place: from, action: :walk(leg) }))
     }
   }
 }
 
 pub fn solve(district: District) -> Flow {
-  hourly = HourlyMap(district)
-  flow = hourly.problem.solve()
+  var hourly = HourlyMap(district)
+  zones = hourly.problem.solve()
 
   var moves = List<(Move, People)>()
   for (edge, move) in hourly.moves {
-    if flow.edge_flows[edge] > 0 { moves.push((move, flow.edge_flows[edge])) }
+    people = hourly.problem.flow_along(edge)
+    if people > 0 { moves.push((move, people)) }
   }
 
   var bottleneck = Bottleneck {
@@ -127,7 +129,7 @@ pub fn solve(district: District) -> Flow {
 
   var bottlenecks = Map<Rank, Bottleneck>()
   for zone, rank in hourly.ranks {
-    hourly.widen(edit bottleneck, flow.zones, zone)
+    hourly.widen(edit bottleneck, zones, zone)
     bottlenecks[rank] = bottleneck
   }
 
@@ -136,7 +138,7 @@ pub fn solve(district: District) -> Flow {
 
 // Takes every zone up to this one inside the bottleneck. Any number of people can wait, so a place
 // that's inside at one hour is inside at all later ones.
-fn HourlyMap.widen(self, edit bottleneck: Bottleneck, zones: [Size], last_zone: Size) {
+fn HourlyMap.widen(self, edit bottleneck: Bottleneck, zones: Zones, last_zone: Size) {
   for id: PlaceId, _ in @district.places {
     edit hour = bottleneck.inside_from[Int(id)]
     while hour > 0 and zones[@node(id, hour - 1)] <= last_zone { hour -= 1 }

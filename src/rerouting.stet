@@ -8,8 +8,7 @@
 //
 // The graph library's min_cost_flow can't start from a flow, and moves one along whole paths, which
 // is several times as slow on a crowded district.
-
-pub data Edge { from: u32, to: u32, capacity: u32, cost: u32, flow: u32 }
+import ./flow_edges { Edge }
 
 // Each edge has an arc for sending more along it, and an opposite one for sending some back.
 type Arc { to: u32, opposite: u32, cost: i32, room: u32, opposite_room: u32 }
@@ -17,53 +16,64 @@ type Arc { to: u32, opposite: u32, cost: i32, room: u32, opposite_room: u32 }
 type Rerouter {
   arcs: List<Arc>,
   first_arcs: List<u32>,  // A node's arcs end where the next node's begin.
-  edge_arcs: List<u32>,   // For each edge, the arc that sends more along it.
+  edge_arcs: List<u32>,   // For each free edge, the arc that sends more along it.
   surpluses: List<Int>,   // A shortage is negative.
   prices: List<Int>,
 }
 
 const no_way = u32.max_value()
 
-// Returns whether each edge is still free. The flows that are just as cheap as the new one are
-// exactly those that differ from it only on free edges.
-pub fn make_cheapest(node_count: Size, edit edges: [Edge]) -> List<Bool> {
-  var rerouter = Rerouter(node_count, edges)
+// Changes the flow only on free edges. Afterward, the flows that are just as cheap as the new one
+// are exactly those that differ from it only on the edges that are still free.
+pub fn make_cheapest(node_count: Size, edit edges: [Edge], cost_of: fn(Edge) -> u32) {
+  var free = List<u32>()
+  for at, edge in edges {
+    if edge.is_free { free.push(u32(at)) }
+  }
+
+  var rerouter = Rerouter(node_count, edges, free, cost_of)
   while rerouter.surpluses.any(surplus => surplus < 0) {
     rerouter.raise_prices()
     while rerouter.pull() {}
   }
 
-  var is_free = List<Bool>()
-  for at, edit edge in edges {
-    arc = rerouter.arcs[rerouter.edge_arcs[at]]
+  for done, at in free {
+    edit edge = edges[at]
+    arc = rerouter.arcs[rerouter.edge_arcs[done]]
     edge.flow = arc.opposite_room
-    is_free.push(rerouter.extra_cost(edge.from, arc) == 0)
+    edge.is_free = rerouter.extra_cost(edge.from, arc) == 0
   }
-
-  is_free
 }
 
-fn Rerouter.new(node_count: Size, edges: [Edge]) -> Rerouter {
+// `free` has the positions of the edges to reroute.
+fn Rerouter.new(
+  node_count: Size,
+  edges: [Edge],
+  free: [u32],
+  cost_of: fn(Edge) -> u32,
+) -> Rerouter {
   var first_arcs = List.filled(node_count + 1, u32(0))
-  for edge in edges {
-    first_arcs[edge.from] += 1
-    first_arcs[edge.to] += 1
+  for at in free {
+    first_arcs[edges[at].from] += 1
+    first_arcs[edges[at].to] += 1
   }
 
   // Each entry is now made the end of its node's arcs, and moves back as they're filled in.
   for node in 0..node_count { first_arcs[node + 1] += first_arcs[node] }
 
   blank = Arc { to: 0, opposite: 0, cost: 0, room: 0, opposite_room: 0 }
-  var arcs = List.filled(2 * edges.size, blank), edge_arcs = List<u32>()
+  var arcs = List.filled(2 * free.size, blank), edge_arcs = List<u32>()
   var surpluses = List.filled(node_count, 0)
-  for edge in edges {
+  for at in free {
+    edge = edges[at]
     first_arcs[edge.from] -= 1
     along = first_arcs[edge.from]
     first_arcs[edge.to] -= 1
     back = first_arcs[edge.to]
 
-    kept = if edge.cost == 0 { edge.flow } else { 0 }
-    (cost, room) = (i32(edge.cost), edge.capacity - kept)
+    cost = i32(cost_of(edge))
+    kept = if cost == 0 { edge.flow } else { 0 }
+    room = edge.capacity - kept
     arcs[along] = Arc { to: edge.to, opposite: back, cost, room, opposite_room: kept }
     arcs[back] = Arc {
       to: edge.from,

@@ -44,7 +44,7 @@ test "the flow keeps its outflows and fits, and costs as little as the library's
   var rng = random.new(seed)
   given = random_edges(edit rng)
   var edges = copy given
-  _ = make_cheapest(node_count, edit edges)
+  make_cheapest(node_count, edit edges, edge => edge.cost)
   expect outflows(edges) == outflows(given)
   expect edges.all(edge => edge.flow <= edge.capacity)
   expect total_cost(edges) == least_cost(given, given.map(edge => edge.cost))
@@ -59,13 +59,10 @@ test "rerouting the free edges finds the best flow by a second cost that keeps t
   both = List.filled_by(edges.size, at => u32(weight * edges[at].cost + second_costs[at]))
   best = least_cost(edges, both)
 
-  is_free = make_cheapest(node_count, edit edges)
-  var free = List<Edge>(), fixed = List<Edge>()
-  for at, edge in edges {
-    repriced = Edge { ..edge, cost: second_costs[at] }
-    if is_free[at] { free.push(repriced) } else { fixed.push(repriced) }
-  }
+  make_cheapest(node_count, edit edges, edge => edge.cost)
+  first_cost = total_cost(edges)
+  for at, edit edge in edges { edge.cost = second_costs[at] }
 
-  _ = make_cheapest(node_count, edit free)
-  expect weight * total_cost(edges) + total_cost(free + fixed) == best
+  make_cheapest(node_count, edit edges, edge => edge.cost)
+  expect weight * first_cost + total_cost(edges) == best
 }
