@@ -8,7 +8,7 @@
 import ./bottlenecks { Bottleneck }
 import ./districts { District, PlaceId, RoadId }
 import ./plans { Leg }
-import ./ranked_flow { EdgeId, Problem, Zones, sink, unlimited }
+import ./ranked_flow { EdgeId, Problem, Zones, first_own_node, sink, unlimited }
 import ./ranks { Rank }
 import ./scenario { People }
 
@@ -44,7 +44,8 @@ type HourlyMap {
   moves: List<(EdgeId, Move)> = [],  // with the edge that stands for each
 }
 
-fn door(place: PlaceId) -> Int { 2 + Int(place) }
+// The nodes come in layers that have one for each place: the doors, and then each hour from 0.
+fn door(place: PlaceId) -> Int { first_own_node + Int(place) }
 
 fn HourlyMap.node(self, place: PlaceId, hour: Int) -> Int {
   door(place) + (hour + 1) * @district.places.size
@@ -56,7 +57,8 @@ fn HourlyMap.new(district: District) -> HourlyMap {
 
   by_place = ranks.by_place(district)
   in_order = ranks.in_order(by_place)
-  problem = Problem(2 + (district.last_hour + 2) * district.places.size, in_order.size)
+  node_count = first_own_node + (district.last_hour + 2) * district.places.size
+  problem = Problem(node_count, in_order.size)
   var hourly = HourlyMap { district, ranks: in_order, problem }
   for id: PlaceId, place in district.places {
     hourly.add_people(id, place.vulnerable, by_place[Int(id)].vulnerable)

@@ -9,8 +9,11 @@ import graph
 import ./flow_edges { Edge }
 import ./rerouting
 
+// A caller numbers its own nodes after the source and the sink.
 const source = 0
 pub const sink = 1
+pub const first_own_node = 2
+
 pub const unlimited = u32.max_value()  // The supplies can't add up to more.
 
 pub type EdgeId = index of Problem.edges
@@ -104,6 +107,8 @@ fn Problem.residual(self) -> graph.Graph {
 }
 
 fn Problem.zones(self, residual: graph.Graph) -> Zones {
+  require residual.node_count == @node_count + @rank_count
+
   var zones = List<Size>.filled(residual.node_count, @rank_count)
   var is_reached = List.filled(residual.node_count, false)
   for rank in 0..@rank_count {

@@ -23,6 +23,11 @@ type Rerouter {
 
 const no_way = u32.max_value()
 
+// Measuring the depths takes a pass over the nodes, so `pull` first mends one for every few nodes.
+// On districts of 900 places, 4 and 16 are as fast as each other, and 1 and 64 are slower. Changing
+// this also changes the choice among equally cheap flows.
+const nodes_per_mend = 4
+
 // Changes the flow only on free edges. Afterward, the flows that are just as cheap as the new one
 // are exactly those that differ from it only on the edges that are still free.
 pub fn make_cheapest(node_count: Size, edit edges: [Edge], cost_of: fn(Edge) -> u32) {
@@ -164,7 +169,9 @@ fn Rerouter.depths(self) -> (List<u32>, List<u32>) {
 // if it should be called again to measure them afresh.
 fn Rerouter.pull(edit self) -> Bool {
   (measured, reached) = @depths()
-  var depths = measured, next_arcs = copy @first_arcs, mends_left = reached.size / 4 + 1
+  var depths = measured
+  var next_arcs = copy @first_arcs
+  var mends_left = reached.size / nodes_per_mend + 1
   var queue = Deque.of(reached.filter(node => @surpluses[node] < 0).reversed())
   while mends_left > 0 and queue.pop_front() is some(node) {
     while @surpluses[node] < 0 and depths[node] != no_way {
