@@ -1,7 +1,6 @@
-import random
 import ./cost_model
 import ./districts { Place }
-import ./samples { add_road, contested_district, fork, random_district }
+import ./samples { add_road, contested_district, fork, queue_district, random_district }
 import ./scenario
 import ./validation
 
@@ -37,70 +36,6 @@ test "the new plan shelters as many as a slow model allows" (seed: u64) {
   expect best_outcome(district).sheltered_count() == tightest_limit(district)
 }
 
-// Long roads and narrow ones make people choose between waiting at home, waiting on the way and
-// walking farther.
-fn crowded_district(seed: u64) -> District {
-  var rng = random.new(seed), district = District { places: [], roads: [], last_hour: 16 }
-  for name in ["North", "South", "East"] {
-    residents = if rng.chance(0.3) { 0 } else { rng.below(25) }
-    district.places.push(Place { name, is_village: true, residents })
-  }
-
-  for name in ["School", "College"] {
-    district.places.push(Place { name, capacity: rng.below(40) })
-  }
-
-  for name in ["Bazar", "Ghat"] { district.places.push(Place { name }) }
-  for number in 0..rng.between(6, 12) {
-    ends = rng.sample(district.places, 2)
-    is_last_stretch = ends.any(place => place.capacity > 0)
-    hours = if rng.chance(0.6) { 1 } else { rng.between(2, 6) }
-    people_per_hour = if is_last_stretch { 1 } else { rng.between(1, 9) }
-    closes_at = if is_last_stretch or rng.chance(0.3) {
-      rng.between(8, 20)
-    } else {
-      rng.between(1, 4)
-    }
-
-    add_road(
-      edit district,
-      "Road {number}",
-      (ends[0].name[..], ends[1].name[..]),
-      hours,
-      people_per_hour,
-      closes_at,
-    )
-  }
-
-  samples.choose_vulnerable(edit district, edit rng)
-  district
-}
-
-// Char's people have to reach Bazar at once, and queue there for a narrow lane. The other roads may
-// lead to a village to wait in, or on to the school.
-fn queue_district(seed: u64) -> District {
-  var rng = random.new(seed)
-  places: List<Place> = [
-    Place { name: "Char", is_village: true, residents: rng.between(8, 15) },
-    Place { name: "School", capacity: rng.between(8, 20) },
-    Place { name: "Bazar" },
-    Place { name: "Ghat" },
-    Place { name: "Para", is_village: true, residents: rng.below(3) },
-    Place { name: "Tola", is_village: true },
-  ]
-
-  var district = District { places, roads: [], last_hour: 16 }
-  add_road(edit district, "Char Road", ("Char", "Bazar"), 1, 15, closes_at: 1)
-  add_road(edit district, "Lane", ("School", if rng.chance(0.5) { "Bazar" } else { "Ghat" }), 1, 1)
-  for number in 0..rng.between(2, 6) {
-    ends = rng.sample(places[2..], 2)
-    between = (ends[0].name[..], ends[1].name[..])
-    add_road(edit district, "Road {number}", between, 1, rng.between(1, 9), rng.between(2, 20))
-  }
-
-  district
-}
-
 fn cheapest_plan(district: District) -> List<Group> {
   split_into_groups(district, flows.solve(district))
 }
@@ -122,22 +57,14 @@ fn expect_best(district: District) {
   }
 }
 
-test "each rank gets what a slow model gives it, and no such plan costs less" (seed: u64) {
-  small = random_district(seed, last_hour: Int(seed % 9))
-  for district in [small, crowded_district(seed), contested_district(seed), queue_district(seed)] {
+test "ranks come first, then any hours in hand, and then costs, as in a slow model" (seed: u64) {
+  for district in samples.each_kind(seed, margin_hours: 0) + districts_with_margin(seed) {
     expect_best(district)
   }
 }
 
 fn districts_with_margin(seed: u64) -> List<District> {
-  small = random_district(seed, last_hour: Int(seed % 9))
-  [small, crowded_district(seed), contested_district(seed), queue_district(seed)].map(
-    district => District { ..district, margin_hours: 1 + Int(seed % cost_model.widest_margin) }
-  )
-}
-
-test "ranks come first, then the hours in hand, and then costs, as in a slow model" (seed: u64) {
-  for district in districts_with_margin(seed) { expect_best(district) }
+  samples.each_kind(seed, margin_hours: 1 + Int(seed % cost_model.widest_margin))
 }
 
 test "a margin costs no rank a place, and is kept whenever that allows" (seed: u64) {

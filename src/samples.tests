@@ -59,6 +59,31 @@ pub fn to_school(village: Str, people: People, lane_hour: Size, dyke_hour: Size)
   group(fork(), village, people, [(lane_hour, lane, "Bazar"), (dyke_hour, "Dyke", "School")])
 }
 
+data DrawnRoad { closes_at: Hour?, hours: WalkingHours, people_per_hour: People }
+
+// Each road joins two places from `among`, which `draw` is given.
+fn add_random_roads(
+  edit district: District,
+  edit rng: random.Rng,
+  count: Int,
+  among: [Place],
+  draw: fn(edit random.Rng, [Place]) -> DrawnRoad,
+) {
+  for number in 0..count {
+    ends = rng.sample(among, 2)
+    road = draw(edit rng, ends)
+    between = (ends[0].name[..], ends[1].name[..])
+    name = "Road {number}"
+    add_road(edit district, name, between, road.hours, road.people_per_hour, road.closes_at)
+  }
+}
+
+fn choose_vulnerable(edit district: District, edit rng: random.Rng) {
+  for edit place in district.places {
+    if rng.chance(0.7) { place.vulnerable = rng.between(0, place.residents) }
+  }
+}
+
 // Two villages, two shelters and a junction, with up to nine roads that close at any hour.
 pub fn random_district(seed: u64, last_hour: Hour) -> District {
   var rng = random.new(seed)
@@ -71,43 +96,105 @@ pub fn random_district(seed: u64, last_hour: Hour) -> District {
   ]
 
   var district = District { places, roads: [], last_hour }
-  for number in 0..rng.below(10) {
-    ends = rng.sample(places, 2)
-    closes_at: Hour? = if rng.chance(0.5) { rng.between(0, last_hour) } else { none }
-    between = (ends[0].name[..], ends[1].name[..])
-    add_road(edit district, "Road {number}", between, rng.between(1, 2), rng.below(6), closes_at)
-  }
+  road_count = rng.below(10)
+  add_random_roads(edit district, edit rng, road_count, places, (edit dice, _) => DrawnRoad {
+    closes_at: if dice.chance(0.5) { dice.between(0, last_hour) } else { none },
+    hours: dice.between(1, 2),
+    people_per_hour: dice.below(6),
+  })
 
   choose_vulnerable(edit district, edit rng)
   district
-}
-
-pub fn choose_vulnerable(edit district: District, edit rng: random.Rng) {
-  for edit place in district.places {
-    if rng.chance(0.7) { place.vulnerable = rng.between(0, place.residents) }
-  }
 }
 
 // Five villages that are cut off at different hours, and compete for narrow roads and little room.
 pub fn contested_district(seed: u64) -> District {
-  var rng = random.new(seed), district = District { places: [], roads: [], last_hour: 6 }
+  var rng = random.new(seed), places = List<Place>()
   for name in ["North", "South", "East", "West", "Char"] {
-    district.places.push(Place { name, is_village: true, residents: rng.below(12) })
+    places.push(Place { name, is_village: true, residents: rng.below(12) })
   }
 
   for name in ["School", "College", "Madrasa"] {
-    district.places.push(Place { name, capacity: if rng.chance(0.2) { 0 } else { rng.below(16) } })
+    places.push(Place { name, capacity: if rng.chance(0.2) { 0 } else { rng.below(16) } })
   }
 
-  for number in 0..rng.between(7, 13) {
-    ends = rng.sample(district.places, 2)
-    between = (ends[0].name[..], ends[1].name[..])
-    closes_at = rng.between(1, 8)
-    add_road(edit district, "Road {number}", between, rng.between(1, 2), rng.below(4), closes_at)
-  }
+  var district = District { places, roads: [], last_hour: 6 }
+  road_count = rng.between(7, 13)
+  add_random_roads(edit district, edit rng, road_count, places, (edit dice, _) => DrawnRoad {
+    closes_at: dice.between(1, 8),
+    hours: dice.between(1, 2),
+    people_per_hour: dice.below(4),
+  })
 
   choose_vulnerable(edit district, edit rng)
   district
+}
+
+// Long roads and narrow ones make people choose between waiting at home, waiting on the way and
+// walking farther.
+fn crowded_district(seed: u64) -> District {
+  var rng = random.new(seed), places = List<Place>()
+  for name in ["North", "South", "East"] {
+    residents = if rng.chance(0.3) { 0 } else { rng.below(25) }
+    places.push(Place { name, is_village: true, residents })
+  }
+
+  for name in ["School", "College"] { places.push(Place { name, capacity: rng.below(40) }) }
+  for name in ["Bazar", "Ghat"] { places.push(Place { name }) }
+
+  var district = District { places, roads: [], last_hour: 16 }
+  road_count = rng.between(6, 12)
+  add_random_roads(edit district, edit rng, road_count, places, (edit dice, ends) => {
+    is_last_stretch = ends.any(place => place.capacity > 0)
+    DrawnRoad {
+      hours: if dice.chance(0.6) { 1 } else { dice.between(2, 6) },
+      people_per_hour: if is_last_stretch { 1 } else { dice.between(1, 9) },
+      closes_at: if is_last_stretch or dice.chance(0.3) {
+        dice.between(8, 20)
+      } else {
+        dice.between(1, 4)
+      },
+    }
+  })
+
+  choose_vulnerable(edit district, edit rng)
+  district
+}
+
+// Char's people have to reach Bazar at once, and queue there for a narrow lane. The other roads may
+// lead to a village to wait in, or on to the school.
+pub fn queue_district(seed: u64) -> District {
+  var rng = random.new(seed)
+  ends: List<Place> = [
+    Place { name: "Char", is_village: true, residents: rng.between(8, 15) },
+    Place { name: "School", capacity: rng.between(8, 20) },
+  ]
+  on_the_way: List<Place> = [
+    Place { name: "Bazar" },
+    Place { name: "Ghat" },
+    Place { name: "Para", is_village: true, residents: rng.below(3) },
+    Place { name: "Tola", is_village: true },
+  ]
+
+  var district = District { places: ends + on_the_way, roads: [], last_hour: 16 }
+  add_road(edit district, "Char Road", ("Char", "Bazar"), 1, 15, closes_at: 1)
+  add_road(edit district, "Lane", ("School", if rng.chance(0.5) { "Bazar" } else { "Ghat" }), 1, 1)
+  road_count = rng.between(2, 6)
+  add_random_roads(edit district, edit rng, road_count, on_the_way, (edit dice, _) => DrawnRoad {
+    hours: 1,
+    people_per_hour: dice.between(1, 9),
+    closes_at: dice.between(2, 20),
+  })
+
+  district
+}
+
+// One random district of each of those four kinds.
+pub fn each_kind(seed: u64, margin_hours: Hour) -> List<District> {
+  small = random_district(seed, last_hour: Int(seed % 9))
+  [small, crowded_district(seed), contested_district(seed), queue_district(seed)].map(
+    district => District { ..district, margin_hours }
+  )
 }
 
 // Up to 40 readings, mostly an hour apart, of a river that rises, falls and stays level.
