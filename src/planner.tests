@@ -1,4 +1,4 @@
-import ./cost_model
+import ./best_plan_model
 import ./districts { Place }
 import ./samples { add_road, contested_district, fork, queue_district, random_district }
 import ./scenario
@@ -47,10 +47,10 @@ fn one_by_one(groups: [Group]) -> List<Group> {
 // The new plan has to be a plan with the model's best score, apart from the detours.
 fn expect_best(district: District) {
   cheapest = cheapest_plan(district)
-  expect cost_model.score(district, cheapest) == cost_model.best_score(district)
+  expect best_plan_model.score(district, cheapest) == best_plan_model.best_score(district)
 
   sheltered = one_by_one(best_outcome(district).sheltered)
-  direct = one_by_one(cheapest.map(cost_model.staying_put))
+  direct = one_by_one(cheapest.map(best_plan_model.staying_put))
   expect sheltered.size == direct.size
   for person in direct {
     expect sheltered.count(other => other == person) == direct.count(other => other == person)
@@ -64,20 +64,21 @@ test "ranks come first, then any hours in hand, and then costs, as in a slow mod
 }
 
 fn districts_with_margin(seed: u64) -> List<District> {
-  samples.each_kind(seed, margin_hours: 1 + Int(seed % cost_model.widest_margin))
+  samples.each_kind(seed, margin_hours: 1 + Int(seed % best_plan_model.widest_margin))
 }
 
 test "a margin costs no rank a place, and is kept whenever that allows" (seed: u64) {
   for district in districts_with_margin(seed) {
     sheltered = best_outcome(district).sheltered
-    score = cost_model.score(district, sheltered)
+    score = best_plan_model.score(district, sheltered)
     without_margin = best_outcome(District { ..district, margin_hours: 0 }).sheltered
-    expect score.sheltered_by_rank == cost_model.score(district, without_margin).sheltered_by_rank
+    expect score.sheltered_by_rank
+      == best_plan_model.score(district, without_margin).sheltered_by_rank
 
-    within_margin = cost_model.best_score(district, may_be_tight: false)
+    within_margin = best_plan_model.best_score(district, may_be_tight: false)
     if within_margin.sheltered_by_rank == score.sheltered_by_rank {
       expect sheltered.all(group => not group.legs.any(leg => leg.is_tight(district)))
-      expect cost_model.score(district, cheapest_plan(district)) == within_margin
+      expect best_plan_model.score(district, cheapest_plan(district)) == within_margin
     }
   }
 }
@@ -85,10 +86,10 @@ test "a margin costs no rank a place, and is kept whenever that allows" (seed: u
 test "a wider margin never gives a riskier plan" (seed: u64) {
   for district in districts_with_margin(seed) {
     narrow = min(district.margin_hours, district.last_hour + 1)
-    steps = cost_model.steps_by_hours_in_hand(district, best_outcome(district).sheltered)
+    steps = best_plan_model.steps_by_hours_in_hand(district, best_outcome(district).sheltered)
     for margin_hours in [district.margin_hours + 1, district.margin_hours + 3, 65_535] {
       wider = best_outcome(District { ..district, margin_hours }).sheltered
-      expect cost_model.steps_by_hours_in_hand(district, wider)[..narrow] == steps[..narrow]
+      expect best_plan_model.steps_by_hours_in_hand(district, wider)[..narrow] == steps[..narrow]
     }
   }
 }

@@ -1,5 +1,6 @@
-// A slow model of the new plan's choice among the plans that shelter the most. Its ranks, margin
-// and costs come from NOTES.md, and it shares no code with the planner or the flow library.
+// A slow model of the best plan: it shelters the most of each rank in turn, then keeps the most
+// hours in hand, then costs the least, and makes no detours. Its rules come from NOTES.md, and it
+// shares no code with the planner or the flow library.
 import ./districts { District, Place, Road }
 import ./plans { Group }
 
