@@ -1,11 +1,12 @@
-// Makes the new plan from a flow. A flow only counts people, so this decides who they are, and
-// drops their detours. Then it checks that no valid plan shelters more, in all or up to any rank.
+// Makes the new plan from a flow. A flow only counts people, so this decides who they are.
+// Then it checks that no valid plan shelters more, in all or up to any rank.
 import ./bottlenecks { Bottleneck }
 import ./danger_rules
+import ./detours
 import ./districts { District, PlaceId }
 import ./flows { Flow }
-import ./plans { Group, Leg, Outcome }
-import ./ranks { PlaceRanks, Rank }
+import ./plans { Group, Outcome }
+import ./ranks { Rank }
 import ./replay
 import ./rules
 import ./scenario { People }
@@ -24,7 +25,7 @@ pub fn best_outcome(district: District) -> Outcome {
   }
 
   flow = flows.solve(district)
-  outcome = replay.run(district, without_detours(split_into_groups(district, flow)))
+  outcome = replay.run(district, detours.without_detours(split_into_groups(district, flow)))
 
   // Nothing is proved about the solver, so its bottlenecks have to show that no plan could do
   // better. The last rank takes in everyone, so the second check covers the first. But the claim
@@ -123,34 +124,4 @@ fn take_people(edit present: List<Group>, people: People) -> List<Group> {
   }
 
   taken
-}
-
-// The cheapest flow may send people out to a village and back, as waiting there costs less. They
-// stay where they were instead. Groups whose journeys are then the same become one.
-fn without_detours(plan: [Group]) -> List<Group> {
-  claim every group in result { rules.never_comes_back(group) }
-
-  var journeys = Map<(PlaceId, List<Leg>), People>()
-  for group in plan {
-    journeys.get_or_insert((group.village, direct_legs(group)), 0) += group.people
-  }
-
-  journeys.map(((village, legs), people) => Group { village, people, legs })
-}
-
-fn direct_legs(group: Group) -> List<Leg> {
-  claim rules.never_comes_back(Group { ..group, legs: result })
-
-  var legs = List<Leg>()
-  for leg in group.legs {
-    if leg.to == group.village {
-      legs.clear()
-    } else if legs.find_where(earlier => earlier.to == leg.to) is some(first_visit) {
-      legs.truncate(first_visit + 1)
-    } else {
-      legs.push(leg)
-    }
-  }
-
-  legs
 }

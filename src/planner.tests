@@ -1,3 +1,4 @@
+// The new plan as a whole, and its costs. Ranks, margins and detours have test files of their own.
 import ./best_plan_model
 import ./districts { Place }
 import ./samples { add_road, contested_district, fork, queue_district, random_district }
@@ -36,7 +37,8 @@ test "the new plan shelters as many as a slow model allows" (seed: u64) {
   expect best_outcome(district).sheltered_count() == tightest_limit(district)
 }
 
-fn cheapest_plan(district: District) -> List<Group> {
+// The new plan before its detours are dropped.
+pub fn cheapest_plan(district: District) -> List<Group> {
   split_into_groups(district, flows.solve(district))
 }
 
@@ -58,129 +60,53 @@ fn expect_best(district: District) {
 }
 
 test "ranks come first, then any hours in hand, and then costs, as in a slow model" (seed: u64) {
-  for district in samples.each_kind(seed, margin_hours: 0) + districts_with_margin(seed) {
+  for district in samples.each_kind(seed, margin_hours: 0) + samples.each_kind_with_margin(seed) {
     expect_best(district)
   }
-}
-
-fn districts_with_margin(seed: u64) -> List<District> {
-  samples.each_kind(seed, margin_hours: 1 + Int(seed % best_plan_model.widest_margin))
-}
-
-test "a margin costs no rank a place, and is kept whenever that allows" (seed: u64) {
-  for district in districts_with_margin(seed) {
-    sheltered = best_outcome(district).sheltered
-    score = best_plan_model.score(district, sheltered)
-    without_margin = best_outcome(District { ..district, margin_hours: 0 }).sheltered
-    expect score.sheltered_by_rank
-      == best_plan_model.score(district, without_margin).sheltered_by_rank
-
-    within_margin = best_plan_model.best_score(district, may_be_tight: false)
-    if within_margin.sheltered_by_rank == score.sheltered_by_rank {
-      expect sheltered.all(group => not group.legs.any(leg => leg.is_tight(district)))
-      expect best_plan_model.score(district, cheapest_plan(district)) == within_margin
-    }
-  }
-}
-
-test "a wider margin never gives a riskier plan" (seed: u64) {
-  for district in districts_with_margin(seed) {
-    narrow = min(district.margin_hours, district.last_hour + 1)
-    steps = best_plan_model.steps_by_hours_in_hand(district, best_outcome(district).sheltered)
-    for margin_hours in [district.margin_hours + 1, district.margin_hours + 3, 65_535] {
-      wider = best_outcome(District { ..district, margin_hours }).sheltered
-      expect best_plan_model.steps_by_hours_in_hand(district, wider)[..narrow] == steps[..narrow]
-    }
-  }
-}
-
-test "only those who would otherwise need a boat miss the margin" {
-  var district = District { ..fork(), roads: [], margin_hours: 1 }
-  add_road(edit district, "Lane", ("North", "School"), 1, 40, closes_at: 2)
-  add_road(edit district, "Dyke", ("North", "School"), 8, 50)
-  expect best_outcome(district).sheltered == [
-    samples.group(district, "North", 40, [(0, "Lane", "School")]),
-    samples.group(district, "North", 10, [(1, "Lane", "School")]),
-    samples.group(district, "North", 50, [(0, "Dyke", "School")]),
-  ]
-}
-
-test "the last places go to an earlier rank on a tight step, not to a later one on a dry road" {
-  var district = District { ..fork(), roads: [], margin_hours: each(1, 65_535) }
-  district.places[2].capacity = 80
-  add_road(edit district, "Lane", ("North", "School"), 1, 100, closes_at: 1)
-  add_road(edit district, "Dyke", ("South", "School"), 1, 100)
-  expect best_outcome(district).sheltered
-    == [samples.group(district, "North", 80, [(0, "Lane", "School")])]
-}
-
-test "one tight step outweighs the longest walk" {
-  var district = District { ..fork(), roads: [], last_hour: 65_535, margin_hours: 1 }
-  add_road(edit district, "Lane", ("North", "School"), 1, 100, closes_at: 1)
-  add_road(edit district, "Highway", ("North", "School"), 65_535, 100)
-  expect best_outcome(district).sheltered
-    == [samples.group(district, "North", 100, [(0, "Highway", "School")])]
-}
-
-test "no route comes back to a place that it has left" (seed: u64) {
-  for district in districts_with_margin(seed) + [queue_district(seed)] {
-    for group in best_outcome(district).sheltered {
-      visited = [group.village] + group.legs.map(leg => leg.to)
-      expect Set.of(visited).size == visited.size
-    }
-  }
-}
-
-test "detours that repeat or lead home are all dropped, and like journeys are joined" {
-  var district = fork()
-  add_road(edit district, "Path", ("North", "South"), 1, 100)
-  wandering = samples.group(district, "North", 5, [
-    (0, "North Lane", "Bazar"),
-    (1, "South Lane", "South"),
-    (2, "Path", "North"),
-    (3, "North Lane", "Bazar"),
-    (4, "South Lane", "South"),
-    (5, "South Lane", "Bazar"),
-    (6, "South Lane", "South"),
-    (7, "South Lane", "Bazar"),
-    (8, "Dyke", "School"),
-  ])
-
-  plan = [wandering, samples.to_school("North", 7, 3, 8)]
-  expect without_detours(plan) == [samples.to_school("North", 12, 3, 8)]
-}
-
-// How many of 100 people take a wide road that's 10 hours longer, to avoid a queue for one that
-// carries one person an hour. If their own lane closes at hour 1, they have to queue at the
-// roadside.
-fn people_on_detour(lane_closes_at: scenario.Hour?) -> Int {
-  var district = District { ..fork(), roads: [], last_hour: 120 }
-  district.places[1].residents = 0
-  add_road(edit district, "Lane", ("North", "Bazar"), 1, 100, lane_closes_at)
-  add_road(edit district, "Bridge", ("Bazar", "School"), 1, 1)
-  add_road(edit district, "Detour", ("Bazar", "School"), 11, 100)
-  detour = samples.road_id(district, "Detour")
-  best_outcome(district).sheltered
-    .filter(group => group.legs[1].road == detour)
-    .sum(group => group.people)
-}
-
-test "10 hours of walking count as much as 20 at home, or 13 and a third at the roadside" {
-  // Twenty people wait 0 to 19 hours, and for the next one it's a tie.
-  expect people_on_detour(none) is 79 | 80
-  expect people_on_detour(1) == 86
 }
 
 test "the new plan is valid as written, and its replay changes nothing" (seed: u64) {
   var district =
     each(random_district(seed, last_hour: 10), contested_district(seed), queue_district(seed))
   district.margin_hours = each(0, 2)
-  plan = without_detours(cheapest_plan(district))
+  plan = detours.without_detours(cheapest_plan(district))
   expect validation.first_violation(district, plan) is none
 
   outcome = replay.run(district, plan)
   expect outcome.sheltered.size == plan.size and plan.all(group => outcome.sheltered.has(group))
   expect outcome.stranded.all(stranded => stranded.obstacle is :not_sent)
+}
+
+test "the check refuses a full shelter in which one place has gone to a later rank" {
+  bottlenecks = flows.solve(fork()).bottlenecks
+  lost = each(0, 1)
+  plan = [
+    samples.to_school("North", 60, 0, 1),
+    samples.to_school("North", 40 - lost, 1, 2),
+    samples.to_school("South", 50 + lost, 2, 3),
+  ]
+  expect serves_each_rank(fork(), replay.run(fork(), plan), bottlenecks) == (lost == 0)
+}
+
+// How many of 100 people take a wide road that's 10 hours longer, to avoid a queue for one that
+// carries one person an hour. If their own lane closes at hour 1, they have to queue at the
+// roadside.
+fn people_on_bypass(lane_closes_at: scenario.Hour?) -> Int {
+  var district = District { ..fork(), roads: [], last_hour: 120 }
+  samples.place_named(edit district, "South").residents = 0
+  add_road(edit district, "Lane", ("North", "Bazar"), 1, 100, lane_closes_at)
+  add_road(edit district, "Bridge", ("Bazar", "School"), 1, 1)
+  add_road(edit district, "Bypass", ("Bazar", "School"), 11, 100)
+  bypass = samples.road_id(district, "Bypass")
+  best_outcome(district).sheltered
+    .filter(group => group.legs[1].road == bypass)
+    .sum(group => group.people)
+}
+
+test "10 hours of walking count as much as 20 at home, or 13 and a third at the roadside" {
+  // Twenty people wait 0 to 19 hours, and for the next one it's a tie.
+  expect people_on_bypass(none) is 79 | 80
+  expect people_on_bypass(1) == 86
 }
 
 test "a village walks to a farther shelter, to leave room for one that has no choice" {
@@ -201,34 +127,13 @@ test "a village walks to a farther shelter, to leave room for one that has no ch
   ]
 }
 
-test "the check refuses a full shelter in which one place has gone to a later rank" {
-  bottlenecks = flows.solve(fork()).bottlenecks
-  lost = each(0, 1)
-  plan = [
-    samples.to_school("North", 60, 0, 1),
-    samples.to_school("North", 40 - lost, 1, 2),
-    samples.to_school("South", 50 + lost, 2, 3),
-  ]
-  expect serves_each_rank(fork(), replay.run(fork(), plan), bottlenecks) == (lost == 0)
-}
-
-test "an earlier rank outweighs the longest walk" {
-  var district = District { ..fork(), roads: [], last_hour: 65_535 }
-  district.places[1].vulnerable = 1
-  district.places[2].capacity = 1
-  add_road(edit district, "Lane", ("North", "School"), 1, 10)
-  add_road(edit district, "Highway", ("South", "School"), 65_535, 10)
-  expect best_outcome(district).sheltered
-    == [samples.group(district, "South", 1, [(0, "Highway", "School")])]
-}
-
 test "people wait at home, unless their own lane is about to close" {
   var district = fork()
-  district.places[1].residents = 0
+  samples.place_named(edit district, "South").residents = 0
   first = samples.to_school("North", 60, 0, 1)
   expect best_outcome(district).sheltered == [first, samples.to_school("North", 40, 1, 2)]
 
-  district.roads[0].closes_at = 1
+  samples.road_named(edit district, "North Lane").closes_at = 1
   expect best_outcome(district).sheltered == [first, samples.to_school("North", 40, 0, 2)]
 }
 
@@ -269,41 +174,6 @@ test "the largest population fits" {
   add_road(edit district, "Path", ("A", "B"), 1, most, closes_at: 1)
   expect best_outcome(district).sheltered
     == [samples.group(district, "A", most, [(0, "Lane", "B")])]
-}
-
-test "the largest population is ranked too, when there's one place too few" {
-  most = 4_294_967_295
-  places: List<Place> = [
-    Place { name: "A", is_village: true, residents: most - 1, vulnerable: most - 2 },
-    Place { name: "B", is_village: true, residents: 1 },
-    Place { name: "School", capacity: most - 1 },
-  ]
-  var district = District { places, roads: [], last_hour: 3 }
-  add_road(edit district, "Lane", ("A", "School"), 1, most)
-  add_road(edit district, "Path", ("B", "A"), 1, most, closes_at: 1)
-  expect best_outcome(district).sheltered_by_village(district) == [most - 2, 1, 0]
-}
-
-test "the largest population can share a safe road and a tight one in the middle of its way" {
-  (most, half) = (4_294_967_295, 2_147_483_648)
-  places: List<Place> = [
-    Place { name: "A", is_village: true, residents: most },
-    Place { name: "B" },
-    Place { name: "C" },
-    Place { name: "School", capacity: most },
-  ]
-  var district = District { places, roads: [], last_hour: 3, margin_hours: 1 }
-  for name in ["North", "South"] {
-    add_road(edit district, "{name} Lane", ("A", "B"), 1, half)
-    add_road(edit district, "{name} Path", ("C", "School"), 1, half)
-  }
-
-  add_road(edit district, "Dyke", ("B", "C"), 1, half)
-  add_road(edit district, "Ford", ("B", "C"), 1, most, closes_at: 2)
-  sheltered = best_outcome(district).sheltered
-  expect sheltered.sum(group => group.people) == most
-  expect sheltered.filter(group => group.legs[1].is_tight(district)).sum(group => group.people)
-    == most - half
 }
 
 test "an empty district has an empty plan, and one too large for the solver is refused" {

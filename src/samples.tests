@@ -1,5 +1,6 @@
 // Districts and plans that several modules' tests share.
 import random
+import ./best_plan_model
 import ./districts { District, Place, PlaceId, Road, RoadId }
 import ./plans { Group, Leg }
 import ./scenario { Hour, Metres, People, Reading, WalkingHours }
@@ -12,6 +13,16 @@ pub fn place_id(district: District, name: Str) -> PlaceId {
 pub fn road_id(district: District, name: Str) -> RoadId {
   at = district.roads.find_where(road => road.name == name) else panic("no such road")
   RoadId.at(district.roads, at)
+}
+
+pub fn place_named(edit district: District, name: Str) -> edit Place {
+  id = place_id(district, name)
+  district.places[id]
+}
+
+pub fn road_named(edit district: District, name: Str) -> edit Road {
+  id = road_id(district, name)
+  district.roads[id]
 }
 
 pub fn add_road(
@@ -195,6 +206,11 @@ pub fn each_kind(seed: u64, margin_hours: Hour) -> List<District> {
   [small, crowded_district(seed), contested_district(seed), queue_district(seed)].map(
     district => District { ..district, margin_hours }
   )
+}
+
+// The same, with a margin that the slow model can handle.
+pub fn each_kind_with_margin(seed: u64) -> List<District> {
+  each_kind(seed, margin_hours: 1 + Int(seed % best_plan_model.widest_margin))
 }
 
 // Up to 40 readings, mostly an hour apart, of a river that rises, falls and stays level.
