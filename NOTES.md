@@ -24,25 +24,20 @@ None.
 
 ## Other rules
 - legacy/flood_routes.py, which was written as a stand-in, is accepted as the planners' older module.
-- The river moves in a straight line between readings, and a closing time is rounded down to the hour.
-- If the Python module leaves a road open under water, it has failed, and there's no report. If it closes one
-  early, that hour is kept. A road that it closes after the forecast ends isn't listed as closing.
-- The module has failed too if it gives a route for anything but a listed village, or sends people along one that
-  doesn't lead to a shelter.
-- People may step off a road at the very hour that it closes. A closed road stays closed if the river falls.
-- Nobody walks after the forecast's last reading, even on a road that would stay dry.
+- A closing time is rounded down to the hour.
+- If the Python module closes a road early, that hour is kept. A road that it closes after the forecast ends isn't
+  listed as closing, and needs no margin.
+- People may step off a road at the very hour that it closes.
+- Nobody walks after the forecast's last reading, even on a road that would stay dry. That end needs no margin.
 - Only roads flood. People may wait at any place, and may pass a shelter or wait outside it without taking up its room.
   A route may lead through a shelter of capacity 0, and can't end there.
-- A village is cut off at the first hour, up to and including the forecast's last, when no chain of open roads,
-  however long, joins it to a shelter. For this, a road is closed from its closing hour on. Here and in the reasons
-  for boats, roads that carry nobody and shelters of capacity 0 don't count.
-- A village can't have more vulnerable people than people. They are the first of their village to be sheltered.
+- A village can be cut off at any hour up to and including the forecast's last. For this, a road is closed from its
+  closing hour on.
+- Roads that carry nobody and shelters of capacity 0 don't count in the reasons for boats.
+- A village's vulnerable people are the first of it to be sheltered.
 - People rank in this order: the vulnerable of cut-off villages, with a rank for each cut-off hour, earliest first;
   the others of those villages, likewise; the vulnerable of all other villages; everyone else. The new plan
-  shelters as many as it can of each rank in turn. Villages of one rank aren't promised equal shares.
-- A step's hours in hand are its road's closing hour less the hour when the step ends. It misses the margin if they're
-  fewer than `margin_hours`, and then ends in " (tight)" in both plans' departures. Roads that aren't listed as
-  closing need no margin, and nor does the forecast's end.
+  shelters as many as it can of each rank in turn.
 - Among the plans that serve each rank best, the new one takes the fewest steps with no hours in hand, counting each
   once for each person who takes it. Among those it takes the fewest with 1 hour in hand, and so on, up to one less
   than the margin. So it keeps the margin whenever one of those plans does, however far people then walk or wait, and
@@ -51,10 +46,9 @@ None.
   counts 2, one at the roadside 3, and one of walking 4.
 - Wherever the cheapest plan would bring people back to a place that they've left, they stay there instead, and go
   on from it at the same hour, though waiting there may cost more.
-- In the new plan, whoever needs a boat stays at home. The reason is the first of these that fits:
+- The new plan's reason for a boat is the first of these that fits:
   - "no route in time": even on empty roads, nobody from there could walk to a shelter.
-  - "School is full": one more person could, with every planned journey unchanged. It names the shelter that they
-    could reach soonest, and on a tie the name that sorts first.
+  - "School is full": one more person could, with every planned journey unchanged.
   - "the roads are full".
 - The cut-off villages that have people, and the new plan's boats, are listed by cut-off hour and then in the
   scenario's order. Boats for villages that aren't cut off come last.

@@ -1,6 +1,6 @@
 // A slow model of the best plan: it shelters the most of each rank in turn, then keeps the most
-// hours in hand, then costs the least, and makes no detours. Its rules come from NOTES.md, and it
-// shares no code with the planner or the flow library.
+// hours in hand, then costs the least, and makes no detours. Its rules come from README.md and
+// NOTES.md, and it shares no code with the planner or the flow library.
 import ./districts { District, Place, Road }
 import ./plans { Group }
 
